@@ -1,0 +1,24 @@
+// Signing in. Nobody joins by themselves: the manager's account comes from the server's settings.
+import server/http { Anyone, NoLimit, Request, Response, SignedIn }
+import server/members
+import server/verbs { Verbs }
+import ./state { database }
+
+// The library's name for a caller with a higher role is `Staff`. At the gym, that's the manager.
+pub type Manager = http.Staff<Text>
+
+pub fn add_routes(edit router: http.Router<Text>) {
+  router.write("POST /logout", log_out)
+
+  // Hashing a password needs a longer time limit.
+  router.with(members.slow, group => { group.write("POST /login", log_in) })
+}
+
+// server/members limits the rate of logins itself.
+fn log_in(_: Anyone<NoLimit>, request: Request) -> Response {
+  members.log_in_by_name(request, database)
+}
+
+fn log_out(caller: SignedIn<Text>, request: Request) -> Response {
+  members.log_out(request, caller, database)
+}

@@ -1,0 +1,24 @@
+// Steps for the scenes, which run the real server on a simulated network, disk and clock.
+import json
+import time
+import server/scenarios { Reply, TestClient, anonymous, as_user }
+import ./main
+
+pub fn with_server(scene: fn()) {
+  settings = ["MANAGER_NAME=meg", "MANAGER_PASSWORD=meg password"]
+  scenarios.run(main.main, settings: settings, scene)
+}
+
+pub fn log_in(name: Str) -> TestClient {
+  as_user(name)
+    .with_login(anonymous().post("/login", "name={name}&password={name}+password", :form))
+}
+
+pub fn post_slot(client: TestClient, starts: Moment, guides: Int) -> Reply {
+  body = json.object().put("starts", time.format(starts)).put("guides", guides).finish()
+  client.post("/slots", body)
+}
+
+pub fn is_refused(reply: Reply, status: Int, code: Str) -> Bool {
+  reply.status() == status and reply.text_at("error") == code
+}
