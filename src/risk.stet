@@ -2,6 +2,7 @@
 //
 // It's worked out in whole billionths, and always rounded up. So it's the same on every machine,
 // and rounding can close a slot but never open one.
+part risk_proofs
 
 pub type Chance = Decimal(9) where 0 <= it <= 1
 
@@ -11,11 +12,20 @@ type Billionths = Int where 0 <= it <= one
 
 // `chances` has each visitor's chance of coming.
 pub fn of_too_many(chances: [Chance], guides: Size) -> Chance {
+  claim result.units == rounded(chances, guides + 1)
+
   // at_least[count] is the chance that `count` or more of the visitors so far arrive.
   var at_least = List<Billionths>.filled(guides + 2, 0)
   at_least[0] = one
-  for chance in chances {
+  for done, chance in chances {
+    invariant at_least.size == guides + 2
+    invariant every n in 0..at_least.size { at_least[n] == rounded(chances[..done], n) }
+
     for count in reverse 1..at_least.size {
+      invariant at_least.size == guides + 2
+      invariant every n in 0..count { at_least[n] == rounded(chances[..done], n) }
+      invariant every n in count..at_least.size { at_least[n] == rounded(chances[..done + 1], n) }
+
       at_least[count] = blend(chance.units, at_least[count - 1], at_least[count])
     }
   }
