@@ -4,7 +4,8 @@
 // and rounding can close a slot but never open one.
 part risk_proofs
 
-pub type Chance = Decimal(9) where 0 <= it <= 1
+pub type Fraction = Decimal(9)
+pub type Chance = Fraction where 0 <= it <= 1
 
 const one = 1_000_000_000
 
