@@ -14,6 +14,13 @@ pub fn log_in(name: Str) -> TestClient {
     .with_login(anonymous().post("/login", "name={name}&password={name}+password", :form))
 }
 
+// Adds a member of staff, and signs them in.
+pub fn hire(manager: TestClient, name: Str) -> TestClient {
+  body = json.object().put("name", name).put("password", "{name} password").finish()
+  expect manager.post("/staff", body).status() == 201
+  log_in(name)
+}
+
 pub fn post_slot(client: TestClient, starts: Moment, guides: Int) -> Reply {
   body = json.object().put("starts", time.format(starts)).put("guides", guides).finish()
   client.post("/slots", body)
