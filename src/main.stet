@@ -10,11 +10,13 @@ import server/http
 import server/members
 import server/saved_state
 import ./accounts
+import ./policy
 import ./slots
 import ./state { database, manager_role }
 
 fn add_routes(edit router: http.Router<Text>) {
   accounts.add_routes(edit router)
+  policy.add_routes(edit router)
   slots.add_routes(edit router)
   router.health("/healthz", () => true)
 }
