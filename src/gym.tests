@@ -26,6 +26,20 @@ pub fn post_slot(client: TestClient, starts: Moment, guides: Int) -> Reply {
   client.post("/slots", body)
 }
 
+// Returns the new slot's path.
+pub fn add_slot(manager: TestClient, ahead: Duration, guides: Int) -> Text {
+  "/slots/{post_slot(manager, Clock.now() + ahead, guides).text_at("id")}"
+}
+
+pub fn post_booking(client: TestClient, slot: Str) -> Reply {
+  client.post("{slot}/bookings", `{"name":"Vic Visitor","contact":"555 0100"}`)
+}
+
+// Returns the new booking's path.
+pub fn add_booking(client: TestClient, slot: Str) -> Text {
+  "{slot}/bookings/{post_booking(client, slot).text_at("id")}"
+}
+
 pub fn is_refused(reply: Reply, status: Int, code: Str) -> Bool {
   reply.status() == status and reply.text_at("error") == code
 }

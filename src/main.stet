@@ -10,6 +10,7 @@ import server/http
 import server/members
 import server/saved_state
 import ./accounts
+import ./bookings
 import ./policy
 import ./slots
 import ./state { database, manager_role }
@@ -18,6 +19,7 @@ fn add_routes(edit router: http.Router<Text>) {
   accounts.add_routes(edit router)
   policy.add_routes(edit router)
   slots.add_routes(edit router)
+  bookings.add_routes(edit router)
   router.health("/healthz", () => true)
 }
 

@@ -1,8 +1,9 @@
 // The stored data, and the rules that every change to it has to pass.
 import server/saved_state { Tx }
 import server/store
+import ./overbooking
 import ./risk { Chance }
-import ./turnout { MinHistory }
+import ./turnout { Category, MinHistory, Tally }
 
 pub const manager_role = 1
 
@@ -15,6 +16,8 @@ pub type Guides = Int where 0 <= it <= 100
 // A time at which tours are given.
 pub data Slot { starts: Moment, guides: Guides }
 
+pub fn Slot.has_begun(self, now: Moment) -> Bool { now >= @starts }
+
 pub data SlotIndexes { starts: store.Index<Moment> }
 
 pub SlotIndexes is store.Indexes<Text, Slot> {
@@ -22,12 +25,35 @@ pub SlotIndexes is store.Indexes<Text, Slot> {
   fn add_keys(edit self, _id: Text, slot: Slot) { @starts.add_unique(slot.starts) }
 }
 
+pub type Name = Text where not it.is_blank(), it.char_count() <= 200
+pub type Contact = Text where it.char_count() <= 300
+
+pub data Visitor { name: Name, contact: Contact }
+
+pub data Booking { visitor: Visitor, booked_at: Moment, category: Category }
+
 pub type State {
   pub policy: Policy = Policy {},
   pub slots: store.Table<Text, Slot, store.InMemory, SlotIndexes> = store.Table(),
+  // The key is the slot's id and the booking's own, so a slot's are in the order they were made.
+  pub bookings: store.Table<(Text, Text), Booking> = store.Table(),
+  // The attendance figures, under `tally_key`.
+  pub tallies: store.Table<(Text, Text), Tally> = store.Table(),
 }
 
 pub State is store.Tables
+
+pub fn tally_key(category: Category) -> (Text, Text) {
+  (category.lead.name, if category.reconfirmed { "reconfirmed" } else { "unconfirmed" })
+}
+
+pub fn State.tally(self, category: Category) -> Tally {
+  @tallies.get(tally_key(category)) else Tally {}
+}
+
+pub fn State.bookings_in(self, slot_id: Str) -> List<Booking> {
+  @bookings.all().under(slot_id).values()
+}
 
 pub const database = saved_state.Database<State>.new()
 
@@ -37,9 +63,17 @@ pub State is saved_state.Stored {
   // If a change breaks one of these, nothing is saved, whichever route made it.
   fn rules(before: State, after: State, edit tx: Tx) {
     // A new table won't compile until it's listed here.
-    State { policy, slots: _ } = after
+    State { policy, slots, bookings, tallies: _ } = after
 
     policy_is_managers = policy == before.policy or tx.role >= manager_role
     tx.guard_rule("only the manager changes the policy", policy_is_managers)
+
+    within_limit = bookings.all_changes(before.bookings, ((slot_id, _), old_booking, _) => {
+      old_booking is not none
+        or (slots.get(slot_id) is some(slot)
+          and overbooking.risk_of(after, slot_id, slot) <= policy.max_risk)
+    })
+
+    tx.guard_rule("a new booking leaves its slot within the limit", within_limit)
   }
 }

@@ -14,3 +14,31 @@ test "only the manager changes the policy" {
   expect broken_rule(State {}, state => state.policy.max_risk = 0.5)
     == "only the manager changes the policy"
 }
+
+const walk_in = Category { lead: :under_a_day, reconfirmed: false }
+
+fn booking() -> Booking {
+  Booking {
+    visitor: Visitor { name: "Vic", contact: "" },
+    booked_at: Moment.epoch(),
+    category: walk_in,
+  }
+}
+
+// A gym with one slot, which has two guides and one booking.
+fn gym() -> State {
+  var state = State {}
+  state.slots.insert("slot", Slot { starts: Moment.epoch() + 1h, guides: 2 })
+  state.bookings.insert(("slot", "a"), booking())
+  state
+}
+
+test "a new booking leaves its slot within the limit" {
+  rule = "a new booking leaves its slot within the limit"
+  expect broken_rule(gym(), state => state.bookings.insert(("slot", "b"), booking())) == ""
+  expect broken_rule(gym(), state => state.bookings.insert(("nowhere", "b"), booking())) == rule
+  expect broken_rule(
+    gym(),
+    state => for id in ["b", "c"] { state.bookings.insert(("slot", id), booking()) },
+  ) == rule
+}

@@ -1,0 +1,76 @@
+// Works out a slot's risk from the stored bookings and figures, and decides who else it can take.
+import error
+import ./risk { Chance }
+import ./state { Booking, Slot, State, Visitor }
+import ./turnout { Category }
+
+// A quota on the server's work. Only a limit near 100% or a very low turnout could reach it.
+pub const max_bookings = 500
+
+pub type Refusal = tour_begun | no_guides | too_many_bookings | too_risky
+
+pub fn Refusal.to_error(self) -> error.Error {
+  match self {
+    :tour_begun => error.conflict("That tour has already begun.", code: "tour_begun")
+    :no_guides => error.conflict("That slot has no guides.", code: "no_guides")
+    :too_many_bookings =>
+      error.conflict("A slot holds at most {max_bookings} bookings.", code: "too_many_bookings")
+    :too_risky =>
+      error.conflict("That would take the slot's risk over the limit.", code: "too_risky")
+  }
+}
+
+// Returns the chance that a visitor comes to a tour that hasn't begun.
+pub fn chance_ahead(state: State, category: Category) -> Chance {
+  min_history = state.policy.min_history
+  reconfirmed = state.tally(Category { ..category, reconfirmed: true })
+  if category.reconfirmed { return turnout.estimate(reconfirmed, min_history) }
+  turnout.estimate_undecided(state.tally(category), reconfirmed, min_history)
+}
+
+fn chances_ahead(state: State, slot_id: Str) -> List<Chance> {
+  state.bookings_in(slot_id).map(booking => chance_ahead(state, booking.category))
+}
+
+// Returns the risk of a slot that hasn't begun.
+pub fn risk_of(state: State, slot_id: Str, slot: Slot) -> Chance {
+  risk.of_too_many(chances_ahead(state, slot_id), slot.guides)
+}
+
+fn newcomer(slot: Slot, now: Moment) -> Category {
+  Category { lead: turnout.lead_of(slot.starts - now), reconfirmed: false }
+}
+
+// Returns the risk that the slot would have if one more booking were made now.
+pub fn risk_with_one_more(state: State, slot_id: Str, slot: Slot, now: Moment) -> Chance {
+  chances = chances_ahead(state, slot_id) + [chance_ahead(state, newcomer(slot, now))]
+  risk.of_too_many(chances, slot.guides)
+}
+
+// Returns why the slot can't take a booking, whatever its risk.
+pub fn obstacle(state: State, slot_id: Str, slot: Slot, now: Moment) -> Refusal? {
+  if slot.has_begun(now) {
+    :tour_begun
+  } else if slot.guides == 0 {
+    :no_guides
+  } else if state.bookings.count_under(slot_id) >= max_bookings {
+    :too_many_bookings
+  } else {
+    none
+  }
+}
+
+pub fn is_within_limit(state: State, slot_risk: Chance) -> Bool {
+  slot_risk <= state.policy.max_risk
+}
+
+// Adds a booking, or refuses it. It judges the slot as it would be saved, with the booking
+// in it, so the caller has to discard the state after a failure, as a change to the store does.
+pub fn book(edit state: State, slot_id: Str, id: Str, visitor: Visitor, now: Moment) -> Booking {
+  slot = error.found(state.slots.get(slot_id))
+  if obstacle(state, slot_id, slot, now) is some(refusal) { fail refusal.to_error() }
+  booking = Booking { visitor, booked_at: now, category: newcomer(slot, now) }
+  state.bookings.insert((slot_id, id), booking)
+  if not is_within_limit(state, risk_of(state, slot_id, slot)) { fail Refusal.too_risky.to_error() }
+  booking
+}
