@@ -37,18 +37,25 @@ pub fn risk_of(state: State, slot_id: Str, slot: Slot) -> Chance {
   risk.of_too_many(chances_ahead(state, slot_id), slot.guides)
 }
 
+// Returns a slot whose guides and bookings can still be changed, or refuses.
+pub fn upcoming_slot(state: State, slot_id: Str, now: Moment) -> Slot {
+  slot = error.found(state.slots.get(slot_id))
+  if slot.has_begun(now) { fail Refusal.tour_begun.to_error() }
+  slot
+}
+
 fn newcomer(slot: Slot, now: Moment) -> Category {
   Category { lead: turnout.lead_of(slot.starts - now), reconfirmed: false }
 }
 
 // Returns the risk that the slot would have if one more booking were made now.
-pub fn risk_with_one_more(state: State, slot_id: Str, slot: Slot, now: Moment) -> Chance {
+fn risk_with_one_more(state: State, slot_id: Str, slot: Slot, now: Moment) -> Chance {
   chances = chances_ahead(state, slot_id) + [chance_ahead(state, newcomer(slot, now))]
   risk.of_too_many(chances, slot.guides)
 }
 
 // Returns why the slot can't take a booking, whatever its risk.
-pub fn obstacle(state: State, slot_id: Str, slot: Slot, now: Moment) -> Refusal? {
+fn obstacle(state: State, slot_id: Str, slot: Slot, now: Moment) -> Refusal? {
   if slot.has_begun(now) {
     :tour_begun
   } else if slot.guides == 0 {
@@ -60,8 +67,18 @@ pub fn obstacle(state: State, slot_id: Str, slot: Slot, now: Moment) -> Refusal?
   }
 }
 
-pub fn is_within_limit(state: State, slot_risk: Chance) -> Bool {
-  slot_risk <= state.policy.max_risk
+fn is_within_limit(state: State, slot_risk: Chance) -> Bool { slot_risk <= state.policy.max_risk }
+
+// `closed` means that the next booking would be refused. A slot is `over_limit` if something other
+// than a booking has raised its risk past the limit, such as a reconfirmation.
+pub type Status = open | closed | over_limit | begun
+
+pub fn status(state: State, slot_id: Str, slot: Slot, now: Moment) -> Status {
+  if slot.has_begun(now) { return :begun }
+  if not is_within_limit(state, risk_of(state, slot_id, slot)) { return :over_limit }
+  has_room = obstacle(state, slot_id, slot, now) is none
+    and is_within_limit(state, risk_with_one_more(state, slot_id, slot, now))
+  if has_room { :open } else { :closed }
 }
 
 // Adds a booking, or refuses it. It judges the slot as it would be saved, with the booking

@@ -1,14 +1,72 @@
-// The schedule of tours.
+// The schedule of tours, and which of them are open.
 import error
 import json { Json }
 import server/http { Created, Reply, Request, Response }
 import server/verbs { Verbs }
-import ./accounts { Manager }
-import ./state { database, Guides, Slot }
+import ./accounts { Employee, Manager }
+import ./overbooking { Status }
+import ./risk { Chance }
+import ./state { database, Guides, Slot, State }
 
-pub fn add_routes(edit router: http.Router<Text>) { router.write("POST /slots", create) }
+pub fn add_routes(edit router: http.Router<Text>) {
+  router.read("GET /slots", list)
+  router.write("POST /slots", create)
+  router.read("GET /slots/:slot_id", show)
+  router.write("PATCH /slots/:slot_id", set_guides)
+  router.write("DELETE /slots/:slot_id", delete)
+}
 
-data SlotView is Json { id: Text, starts: Moment, guides: Int }
+data SlotView is Json {
+  id: Text,
+  starts: Moment,
+  guides: Int,
+  booked: Int,
+  risk: Chance,
+  status: Status,
+}
+
+fn view(state: State, id: Str, slot: Slot, now: Moment) -> SlotView {
+  SlotView {
+    id,
+    starts: slot.starts,
+    guides: slot.guides,
+    booked: state.bookings.count_under(id),
+    risk: overbooking.risk_of(state, id, slot),
+    status: overbooking.status(state, id, slot, now),
+  }
+}
+
+type PageSize = Int where 1 <= it <= 200
+
+data Wanted is http.Query {
+  from: Moment?,
+  before: Moment?,
+  status: Status?,
+  cursor: Text = "",
+  limit: PageSize = 50,
+}
+
+data SlotList { slots: List<SlotView>, next: Text? }
+SlotList is Json { writes_null = true }
+
+fn list(_: Employee, request: Request, wanted: Wanted) -> SlotList {
+  now = Clock.now()
+  database.read(request, state => {
+    var in_range = state.slots.all_by(it => it.starts).before(wanted.before)
+    if wanted.from is some(from) { in_range = in_range.from(from) }
+    page = in_range.page(wanted.cursor, wanted.limit, (id, slot) => {
+      shown = view(state, id, slot, now)
+      if wanted.status is none or wanted.status == shown.status { some(shown) } else { none }
+    })
+
+    SlotList { slots: page.items, next: page.next }
+  })
+}
+
+fn show(_: Employee, request: Request, slot_id: Str) -> SlotView {
+  now = Clock.now()
+  database.read(request, state => view(state, slot_id, error.found(state.slots.get(slot_id)), now))
+}
 
 data NewSlot is Json { starts: Moment, guides: Guides }
 
@@ -25,6 +83,29 @@ fn create(manager: Manager, request: Request, new: NewSlot) -> Response {
     }
 
     state.slots.insert(id, slot)
-    Created(SlotView { id, starts: slot.starts, guides: slot.guides }).respond()
+    Created(view(state, id, slot, tx.now)).respond()
+  })
+}
+
+data Staffing is Json { guides: Guides }
+
+// This is saved even if it puts the slot over the limit, since a guide who is ill won't be there.
+fn set_guides(manager: Manager, request: Request, slot_id: Str, staffing: Staffing) -> Response {
+  database.write(request, manager, (state, tx) => {
+    slot = Slot { ..overbooking.upcoming_slot(state, slot_id, tx.now), guides: staffing.guides }
+    state.slots.put(slot_id, slot)
+    http.json_of(200, view(state, slot_id, slot, tx.now))
+  })
+}
+
+fn delete(manager: Manager, request: Request, slot_id: Str) -> Response {
+  database.write(request, manager, (state, _) => {
+    _ = error.found(state.slots.get(slot_id))
+    if state.bookings.count_under(slot_id) > 0 {
+      fail error.conflict("That slot has bookings.", code: "has_bookings")
+    }
+
+    state.slots.remove(slot_id)
+    http.empty(204)
   })
 }

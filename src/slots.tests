@@ -1,5 +1,5 @@
-import server/scenarios { anonymous, day }
-import ./gym { is_refused, log_in, post_slot, with_server }
+import server/scenarios { anonymous, day, move_clock }
+import ./gym { add_booking, add_slot, is_refused, log_in, post_booking, post_slot, with_server }
 
 with scenarios
 
@@ -24,4 +24,60 @@ test "one time in two time zones is one slot" {
     second = meg.post("/slots", `{"starts":"2027-03-02T10:00:00Z","guides":1}`)
     expect is_refused(second, 409, "time_taken")
   })
+}
+
+test "a slot closes when it's full, and follows its number of guides" {
+  with_server(() => {
+    meg = log_in("meg")
+    slot = add_slot(meg, day, 1)
+    expect meg.get(slot).text_at("status") == "open"
+    _ = add_booking(meg, slot)
+    expect meg.get(slot).text_at("status") == "closed"
+
+    expect meg.patch(slot, `{"guides":2}`).text_at("status") == "open"
+    _ = add_booking(meg, slot)
+
+    short_staffed = meg.patch(slot, `{"guides":1}`)
+    expect short_staffed.text_at("status") == "over_limit"
+    expect short_staffed.json_at("risk") == "1.000000000" and short_staffed.int_at("booked") == 2
+    expect is_refused(post_booking(meg, slot), 409, "too_risky")
+
+    move_clock(day)
+    expect meg.get(slot).text_at("status") == "begun"
+    expect is_refused(meg.patch(slot, `{"guides":2}`), 409, "tour_begun")
+  })
+}
+
+test "only a slot with no bookings can be removed" {
+  with_server(() => {
+    meg = log_in("meg")
+    (booked, empty) = (add_slot(meg, 1h, 1), add_slot(meg, 2h, 1))
+    _ = add_booking(meg, booked)
+    expect is_refused(meg.delete(booked), 409, "has_bookings")
+    expect meg.delete(empty).status() == 204
+    expect meg.get(empty).status() == 404 and meg.delete(empty).status() == 404
+  })
+}
+
+test "slots are listed in the order that they start, by time, by status and in pages" {
+  with_server(() => {
+    meg = log_in("meg")
+    _ = add_slot(meg, 3h, 3)
+    _ = add_booking(meg, add_slot(meg, 1h, 1))
+    middle = meg.get(add_slot(meg, 2h, 2)).text_at("starts")
+
+    expect guides_listed(meg.get("/slots")) == [1, 2, 3]
+    expect guides_listed(meg.get("/slots?from={middle}")) == [2, 3]
+    expect guides_listed(meg.get("/slots?before={middle}")) == [1]
+    expect guides_listed(meg.get("/slots?status=open")) == [2, 3]
+
+    first_page = meg.get("/slots?limit=2")
+    last_page = meg.get("/slots?limit=2&cursor={first_page.text_at("next")}")
+    expect guides_listed(first_page) == [1, 2] and guides_listed(last_page) == [3]
+    expect last_page.json_at("next") == "null"
+  })
+}
+
+fn guides_listed(reply: scenarios.Reply) -> List<Int> {
+  List.filled_by(reply.int_at("slots.size"), i => reply.int_at("slots.{i}.guides"))
 }

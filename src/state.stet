@@ -75,5 +75,9 @@ pub State is saved_state.Stored {
     })
 
     tx.guard_rule("a new booking leaves its slot within the limit", within_limit)
+
+    none_stranded =
+      slots.all_changes(before.slots, (id, _, _) => slots.has(id) or bookings.count_under(id) == 0)
+    tx.guard_rule("a slot that has bookings isn't removed", none_stranded)
   }
 }

@@ -42,3 +42,8 @@ test "a new booking leaves its slot within the limit" {
     state => for id in ["b", "c"] { state.bookings.insert(("slot", id), booking()) },
   ) == rule
 }
+
+test "a slot that has bookings isn't removed" {
+  expect broken_rule(gym(), state => state.slots.remove("slot"))
+    == "a slot that has bookings isn't removed"
+}
