@@ -1,4 +1,5 @@
-// Staff take bookings for visitors.
+// Staff take, reconfirm and cancel bookings for visitors.
+import error
 import json { Json }
 import server/http { Created, Reply, Request, Response }
 import server/verbs { Verbs }
@@ -8,7 +9,10 @@ import ./state { Booking, Contact, database, Name, Visitor }
 import ./turnout { Lead }
 
 pub fn add_routes(edit router: http.Router<Text>) {
+  router.read("GET /slots/:slot_id/bookings", list)
   router.write("POST /slots/:slot_id/bookings", create)
+  router.write("PATCH /slots/:slot_id/bookings/:id", set_reconfirmed)
+  router.write("DELETE /slots/:slot_id/bookings/:id", cancel)
 }
 
 pub data BookingView is Json {
@@ -31,6 +35,16 @@ pub fn view(id: Str, booking: Booking) -> BookingView {
   }
 }
 
+data BookingList is Json { bookings: List<BookingView> }
+
+fn list(_: Employee, request: Request, slot_id: Str) -> BookingList {
+  database.read(request, state => {
+    _ = error.found(state.slots.get(slot_id))
+    rows = state.bookings.all().under(slot_id).to_list()
+    BookingList { bookings: rows.map((((_, id), booking)) => view(id, booking)) }
+  })
+}
+
 data NewBooking is Json { name: Name, contact: Contact = "" }
 
 fn create(caller: Employee, request: Request, slot_id: Str, new: NewBooking) -> Response {
@@ -38,5 +52,35 @@ fn create(caller: Employee, request: Request, slot_id: Str, new: NewBooking) -> 
     id = tx.new_id()
     visitor = Visitor { name: new.name, contact: new.contact }
     Created(view(id, overbooking.book(edit state, slot_id, id, visitor, tx.now))).respond()
+  })
+}
+
+data Reconfirmation is Json { reconfirmed: Bool }
+
+// This is saved even if it puts the slot over the limit, since refusing it would only hide the
+// risk.
+fn set_reconfirmed(
+  caller: Employee,
+  request: Request,
+  slot_id: Str,
+  id: Str,
+  answer: Reconfirmation,
+) -> Response {
+  database.write(request, caller, (state, tx) => {
+    var booking = error.found(state.bookings.get((slot_id, id)))
+    _ = overbooking.upcoming_slot(state, slot_id, tx.now)
+    booking.category.reconfirmed = answer.reconfirmed
+    state.bookings.put((slot_id, id), booking)
+    http.json_of(200, view(id, booking))
+  })
+}
+
+// Once the tour has begun it's too late, or a no-show could be kept out of the figures.
+fn cancel(caller: Employee, request: Request, slot_id: Str, id: Str) -> Response {
+  database.write(request, caller, (state, tx) => {
+    _ = error.found(state.bookings.get((slot_id, id)))
+    _ = overbooking.upcoming_slot(state, slot_id, tx.now)
+    state.bookings.remove((slot_id, id))
+    http.empty(204)
   })
 }

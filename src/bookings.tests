@@ -1,6 +1,6 @@
 import tasks
 import server/scenarios { anonymous, day, move_clock }
-import ./gym { add_slot, hire, is_refused, log_in, post_booking, with_server }
+import ./gym { add_booking, add_slot, hire, is_refused, log_in, post_booking, with_server }
 
 with scenarios
 
@@ -37,5 +37,42 @@ test "when several staff book the last place at once, only one gets it" {
     statuses =
       simulate(only: [], () => tasks.map_index(3, i => post_booking(staff[i], slot).status()))
     expect statuses.sorted() == [201, 409, 409]
+  })
+}
+
+test "a canceled booking frees its place" {
+  with_server(() => {
+    meg = log_in("meg")
+    slot = add_slot(meg, day, 1)
+    booking = add_booking(meg, slot)
+    expect meg.delete(booking).status() == 204
+    expect meg.delete(booking).status() == 404
+    expect meg.get("{slot}/bookings").int_at("bookings.size") == 0
+    expect post_booking(meg, slot).status() == 201
+  })
+}
+
+test "a reconfirmation can be taken back, and doesn't change how far ahead the booking was" {
+  with_server(() => {
+    meg = log_in("meg")
+    slot = add_slot(meg, day * 8, 1)
+    booking = add_booking(meg, slot)
+    move_clock(day * 7)
+    expect meg.patch(booking, `{"reconfirmed":true}`).json_at("reconfirmed") == "true"
+
+    listed = meg.get("{slot}/bookings")
+    expect listed.json_at("bookings.0.reconfirmed") == "true"
+    expect listed.text_at("bookings.0.lead") == "a_week_or_more"
+    expect meg.patch(booking, `{"reconfirmed":false}`).json_at("reconfirmed") == "false"
+  })
+}
+
+test "a booking can't be reconfirmed or canceled once its tour has begun" {
+  with_server(() => {
+    meg = log_in("meg")
+    booking = add_booking(meg, add_slot(meg, 1h, 1))
+    move_clock(1h)
+    expect is_refused(meg.patch(booking, `{"reconfirmed":true}`), 409, "tour_begun")
+    expect is_refused(meg.delete(booking), 409, "tour_begun")
   })
 }
