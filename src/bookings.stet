@@ -15,14 +15,17 @@ pub fn add_routes(edit router: http.Router<Text>) {
   router.write("DELETE /slots/:slot_id/bookings/:id", cancel)
 }
 
-pub data BookingView is Json {
+pub data BookingView {
   id: Text,
   name: Text,
   contact: Text,
   booked_at: Moment,
   lead: Lead,
   reconfirmed: Bool,
+  attended: Bool?,
 }
+
+pub BookingView is Json { writes_null = true }
 
 pub fn view(id: Str, booking: Booking) -> BookingView {
   BookingView {
@@ -32,6 +35,7 @@ pub fn view(id: Str, booking: Booking) -> BookingView {
     booked_at: booking.booked_at,
     lead: booking.category.lead,
     reconfirmed: booking.category.reconfirmed,
+    attended: booking.attended,
   }
 }
 

@@ -1,7 +1,7 @@
 // Steps for the scenes, which run the real server on a simulated network, disk and clock.
 import json
 import time
-import server/scenarios { Reply, TestClient, anonymous, as_user }
+import server/scenarios { Reply, TestClient, anonymous, as_user, move_clock }
 import ./main
 
 pub fn with_server(scene: fn()) {
@@ -38,6 +38,35 @@ pub fn post_booking(client: TestClient, slot: Str) -> Reply {
 // Returns the new booking's path.
 pub fn add_booking(client: TestClient, slot: Str) -> Text {
   "{slot}/bookings/{post_booking(client, slot).text_at("id")}"
+}
+
+pub fn put_attendance(client: TestClient, booking: Str, attended: Bool) -> Reply {
+  client.put("{booking}/attendance", json.object().put("attended", attended).finish())
+}
+
+// Runs a tour that's booked an hour ahead, with a guide for everyone. That takes an hour.
+pub fn run_tour(manager: TestClient, attendance: [Bool], reconfirmed: Bool = false) {
+  slot = add_slot(manager, 1h, attendance.size)
+  booked = attendance.map(_ => add_booking(manager, slot))
+  if reconfirmed {
+    for booking in booked { reconfirm(manager, booking) }
+  }
+
+  move_clock(1h)
+  for i, booking in booked {
+    expect put_attendance(manager, booking, attendance[i]).status() == 200
+  }
+}
+
+pub fn reconfirm(client: TestClient, booking: Str) {
+  expect client.patch(booking, `{"reconfirmed":true}`).status() == 200
+}
+
+// Returns how many came and how many didn't, of those who booked under a day ahead.
+pub fn same_day_figures(client: TestClient, reconfirmed: Bool = false) -> (Int, Int) {
+  figures = client.get("/figures")
+  category = if reconfirmed { "categories.1" } else { "categories.0" }
+  (figures.int_at("{category}.attended"), figures.int_at("{category}.missed"))
 }
 
 pub fn is_refused(reply: Reply, status: Int, code: Str) -> Bool {

@@ -10,6 +10,7 @@ import server/http
 import server/members
 import server/saved_state
 import ./accounts
+import ./attendance
 import ./bookings
 import ./policy
 import ./slots
@@ -20,6 +21,7 @@ fn add_routes(edit router: http.Router<Text>) {
   policy.add_routes(edit router)
   slots.add_routes(edit router)
   bookings.add_routes(edit router)
+  attendance.add_routes(edit router)
   router.health("/healthz", () => true)
 }
 

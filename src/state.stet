@@ -30,7 +30,8 @@ pub type Contact = Text where it.char_count() <= 300
 
 pub data Visitor { name: Name, contact: Contact }
 
-pub data Booking { visitor: Visitor, booked_at: Moment, category: Category }
+// A booking is a completed appointment once `attended` says whether the visitor came.
+pub data Booking { visitor: Visitor, booked_at: Moment, category: Category, attended: Bool? = none }
 
 pub type State {
   pub policy: Policy = Policy {},
@@ -63,7 +64,7 @@ pub State is saved_state.Stored {
   // If a change breaks one of these, nothing is saved, whichever route made it.
   fn rules(before: State, after: State, edit tx: Tx) {
     // A new table won't compile until it's listed here.
-    State { policy, slots, bookings, tallies: _ } = after
+    State { policy, slots, bookings, tallies } = after
 
     policy_is_managers = policy == before.policy or tx.role >= manager_role
     tx.guard_rule("only the manager changes the policy", policy_is_managers)
@@ -79,5 +80,25 @@ pub State is saved_state.Stored {
     none_stranded =
       slots.all_changes(before.slots, (id, _, _) => slots.has(id) or bookings.count_under(id) == 0)
     tx.guard_rule("a slot that has bookings isn't removed", none_stranded)
+
+    attended_add_up = bookings.totals_match(
+      before.bookings,
+      key: booking => tally_key(booking.category),
+      amount: booking => if booking.attended == true { 1 } else { 0 },
+      totals: tallies,
+      totals_before: before.tallies,
+      total: tally => tally.attended,
+    )
+    tx.guard_rule("each visitor who came counts once", attended_add_up)
+
+    missed_add_up = bookings.totals_match(
+      before.bookings,
+      key: booking => tally_key(booking.category),
+      amount: booking => if booking.attended == false { 1 } else { 0 },
+      totals: tallies,
+      totals_before: before.tallies,
+      total: tally => tally.missed,
+    )
+    tx.guard_rule("each visitor who didn't come counts once", missed_add_up)
   }
 }

@@ -47,3 +47,26 @@ test "a slot that has bookings isn't removed" {
   expect broken_rule(gym(), state => state.slots.remove("slot"))
     == "a slot that has bookings isn't removed"
 }
+
+fn record_as(edit state: State, attended: Bool, counted_in: Category, tally: Tally) {
+  state.bookings.put(("slot", "a"), Booking { ..booking(), attended })
+  state.tallies.put(tally_key(counted_in), tally)
+}
+
+test "each completed appointment counts once, in its own category" {
+  (came, missed) = ("each visitor who came counts once", "each visitor who didn't come counts once")
+  other = Category { ..walk_in, reconfirmed: true }
+  expect broken_rule(gym(), state => record_as(edit state, true, walk_in, Tally { attended: 1 }))
+    == ""
+  expect broken_rule(gym(), state => record_as(edit state, true, walk_in, Tally {})) == came
+  expect broken_rule(gym(), state => record_as(edit state, true, walk_in, Tally { attended: 2 }))
+    == came
+  expect broken_rule(gym(), state => record_as(edit state, true, other, Tally { attended: 1 }))
+    == came
+  expect broken_rule(gym(), state => record_as(edit state, false, walk_in, Tally { missed: 1 }))
+    == ""
+  expect broken_rule(gym(), state => record_as(edit state, false, walk_in, Tally { missed: 2 }))
+    == missed
+  expect broken_rule(gym(), state => state.tallies.put(tally_key(other), Tally { missed: 1 }))
+    == missed
+}

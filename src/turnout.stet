@@ -18,13 +18,27 @@ pub fn lead_of(notice: Duration) -> Lead {
 
 pub data Category { lead: Lead, reconfirmed: Bool }
 
+pub const categories: List<Category> = Lead.all.flat_map(lead => {
+  [false, true].map(reconfirmed => Category { lead, reconfirmed })
+})
+
 // What became of a category's completed appointments.
 pub data Tally { attended: Size = 0, missed: Size = 0 }
 
 pub fn Tally.completed(self) -> Int { @attended + @missed }
 
+pub fn Tally.add(edit self, attended: Bool) {
+  if attended { @attended += 1 } else { @missed += 1 }
+}
+
+pub fn Tally.remove(edit self, attended: Bool) {
+  if attended { @attended -= 1 } else { @missed -= 1 }
+}
+
 // How many completed appointments a category needs before its history is believed.
 pub type MinHistory = Int where it >= 1
+
+pub fn Tally.is_enough(self, min_history: MinHistory) -> Bool { @completed() >= min_history }
 
 // Returns the share of a category's visitors who came, rounded up.
 pub fn estimate(tally: Tally, min_history: MinHistory) -> Chance {
@@ -39,7 +53,7 @@ pub fn estimate(tally: Tally, min_history: MinHistory) -> Chance {
   // A chance of 0 would let a slot take any number of these visitors at no risk.
   claim result > 0
 
-  if tally.completed() < min_history { return 1 }
+  if not tally.is_enough(min_history) { return 1 }
   Fraction.from_ratio(max(tally.attended, 1), tally.completed(), :up)
     else panic("a share is at most 1")
 }

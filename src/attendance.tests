@@ -1,0 +1,91 @@
+import tasks
+import server/scenarios { move_clock }
+import ./gym {
+  add_booking, add_slot, hire, is_refused, log_in, post_booking, put_attendance, reconfirm,
+  run_tour, same_day_figures, with_server,
+}
+
+with scenarios
+
+test "an appointment counts once, however often it's recorded or corrected" {
+  with_server(() => {
+    meg = log_in("meg")
+    booking = add_booking(meg, add_slot(meg, 1h, 1))
+    expect is_refused(put_attendance(meg, booking, false), 409, "tour_not_begun")
+    move_clock(1h)
+    expect same_day_figures(meg) == (0, 0)
+
+    for _ in 0..2 {
+      expect put_attendance(meg, booking, false).json_at("attended") == "false"
+    }
+
+    expect same_day_figures(meg) == (0, 1)
+    for _ in 0..2 {
+      expect put_attendance(meg, booking, true).json_at("attended") == "true"
+    }
+
+    expect same_day_figures(meg) == (1, 0)
+    expect same_day_figures(meg, reconfirmed: true) == (0, 0)
+  })
+}
+
+test "an appointment counts once when several staff record it at the same time" {
+  with_server(() => {
+    meg = log_in("meg")
+    staff = [meg, hire(meg, "sam"), hire(meg, "kim")]
+    slot = add_slot(meg, 1h, 1)
+    booking = add_booking(meg, slot)
+    move_clock(1h)
+    statuses = simulate(
+      only: [],
+      () => tasks.map_index(3, i => put_attendance(staff[i], booking, i == 0).status()),
+    )
+    expect statuses == [200, 200, 200]
+
+    came = meg.get("{slot}/bookings").json_at("bookings.0.attended") == "true"
+    expect same_day_figures(meg) == if came { (1, 0) } else { (0, 1) }
+  })
+}
+
+test "a slot opens once its category has enough history, and closes at the limit" {
+  with_server(() => {
+    meg = log_in("meg")
+    expect meg.patch("/policy", `{"max_risk":0.25,"min_history":4}`).status() == 200
+    slot = add_slot(meg, 12h, 1)
+    _ = add_booking(meg, slot)
+
+    run_tour(meg, [true, false, false])
+    expect meg.get("/figures").json_at("categories.0.has_enough_history") == "false"
+    expect meg.get(slot).text_at("status") == "closed"
+
+    run_tour(meg, [true])
+    expect meg.get("/figures").json_at("categories.0.turnout") == "0.500000000"
+    expect meg.get(slot).text_at("status") == "open"
+
+    _ = add_booking(meg, slot)
+    expect meg.get(slot).json_at("risk") == "0.250000000"
+    expect meg.get(slot).text_at("status") == "closed"
+    expect is_refused(post_booking(meg, slot), 409, "too_risky")
+  })
+}
+
+test "a reconfirmation that takes a slot over the limit is saved, and the slot says so" {
+  with_server(() => {
+    meg = log_in("meg")
+    expect meg.patch("/policy", `{"max_risk":0.25,"min_history":4}`).status() == 200
+    run_tour(meg, [true, false, false, false])
+    run_tour(meg, [true, true, true, false], reconfirmed: true)
+    figures = meg.get("/figures")
+    expect figures.json_at("categories.0.turnout") == "0.250000000"
+    expect figures.json_at("categories.0.turnout_before_tour") == "0.500000000"
+
+    slot = add_slot(meg, 1h, 1)
+    (first, second) = (add_booking(meg, slot), add_booking(meg, slot))
+    reconfirm(meg, first)
+    expect meg.get(slot).json_at("risk") == "0.375000000"
+    expect meg.get("/slots?status=over_limit").int_at("slots.size") == 1
+
+    expect meg.delete(second).status() == 204
+    expect meg.get(slot).text_at("status") == "closed"
+  })
+}
