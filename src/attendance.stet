@@ -7,7 +7,7 @@ import ./accounts { Employee }
 import ./bookings
 import ./overbooking
 import ./risk { Chance }
-import ./state { Booking, database, State, tally_key }
+import ./state { Booking, database, Slot, State, tally_key }
 import ./turnout { Category, Lead }
 
 pub fn add_routes(edit router: http.Router<Text>) {
@@ -21,6 +21,14 @@ pub fn record(edit state: State, slot_id: Str, id: Str, attended: Bool, now: Mom
   slot = state.slots.get(slot_id) else panic("a slot that has bookings isn't removed")
   if not slot.has_begun(now) {
     fail error.conflict("That tour hasn't begun yet.", code: "tour_not_begun")
+  }
+
+  // This comes before the figures change, so that a tour is never predicted from its own outcome.
+  if slot.prediction is none {
+    state.slots.put(slot_id, Slot {
+      ..slot,
+      prediction: overbooking.prediction(state, slot_id, slot),
+    })
   }
 
   var tally = state.tally(booking.category)
@@ -68,7 +76,7 @@ fn figures_of(state: State, category: Category) -> CategoryFigures {
     attended: tally.attended,
     missed: tally.missed,
     has_enough_history: tally.is_enough(state.policy.min_history),
-    turnout: turnout.estimate(tally, state.policy.min_history),
+    turnout: overbooking.chance_at_tour(state, category),
     turnout_before_tour: overbooking.chance_ahead(state, category),
   }
 }

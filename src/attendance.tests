@@ -89,3 +89,39 @@ test "a reconfirmation that takes a slot over the limit is saved, and the slot s
     expect meg.get(slot).text_at("status") == "closed"
   })
 }
+
+test "a tour keeps the risk that was predicted before its attendance was known" {
+  with_server(() => {
+    meg = log_in("meg")
+    expect meg.patch("/policy", `{"max_risk":0.25,"min_history":2}`).status() == 200
+    run_tour(meg, [true, false])
+    slot = add_slot(meg, 1h, 1)
+    (first, second) = (add_booking(meg, slot), add_booking(meg, slot))
+    move_clock(1h)
+
+    expect put_attendance(meg, first, true).status() == 200
+    expect meg.get(slot).text_at("status") == "awaiting_attendance"
+    expect put_attendance(meg, second, true).status() == 200
+    expect meg.patch("/policy", `{"min_history":100}`).status() == 200
+
+    shown = meg.get(slot)
+    expect shown.text_at("status") == "completed" and shown.int_at("arrived") == 2
+    expect shown.json_at("risk") == "0.250000000"
+  })
+}
+
+test "setting the clock back doesn't reopen a tour that has attendance" {
+  with_server(() => {
+    meg = log_in("meg")
+    slot = add_slot(meg, 1h, 2)
+    booking = add_booking(meg, slot)
+    move_clock(1h)
+    expect put_attendance(meg, booking, false).status() == 200
+
+    move_clock(-30m)
+    expect is_refused(meg.delete(booking), 409, "tour_begun")
+    expect is_refused(meg.patch(booking, `{"reconfirmed":true}`), 409, "tour_begun")
+    expect is_refused(post_booking(meg, slot), 409, "tour_begun")
+    expect same_day_figures(meg) == (0, 1)
+  })
+}

@@ -1,7 +1,7 @@
 // Works out a slot's risk from the stored bookings and figures, and decides who else it can take.
 import error
 import ./risk { Chance }
-import ./state { Booking, Slot, State, Visitor }
+import ./state { Booking, Prediction, Slot, State, Visitor }
 import ./turnout { Category }
 
 // A quota on the server's work. Only a limit near 100% or a very low turnout could reach it.
@@ -28,6 +28,11 @@ pub fn chance_ahead(state: State, category: Category) -> Chance {
   turnout.estimate_undecided(state.tally(category), reconfirmed, min_history)
 }
 
+// Returns the chance that a visitor comes to a tour that has begun.
+pub fn chance_at_tour(state: State, category: Category) -> Chance {
+  turnout.estimate(state.tally(category), state.policy.min_history)
+}
+
 fn chances_ahead(state: State, slot_id: Str) -> List<Chance> {
   state.bookings_in(slot_id).map(booking => chance_ahead(state, booking.category))
 }
@@ -35,6 +40,21 @@ fn chances_ahead(state: State, slot_id: Str) -> List<Chance> {
 // Returns the risk of a slot that hasn't begun.
 pub fn risk_of(state: State, slot_id: Str, slot: Slot) -> Chance {
   risk.of_too_many(chances_ahead(state, slot_id), slot.guides)
+}
+
+// Returns the prediction for a tour that has begun. Nobody can reconfirm any more, so each visitor
+// has their own category's turnout.
+pub fn prediction(state: State, slot_id: Str, slot: Slot) -> Prediction {
+  if slot.prediction is some(saved) { return saved }
+  categories = state.bookings_in(slot_id).map(booking => booking.category)
+  Prediction {
+    risk: risk.of_too_many(
+      categories.map(category => chance_at_tour(state, category)),
+      slot.guides,
+    ),
+    max_risk: state.policy.max_risk,
+    turnout: Map.of(categories, category => (category, chance_at_tour(state, category))),
+  }
 }
 
 // Returns a slot whose guides and bookings can still be changed, or refuses.
@@ -71,10 +91,14 @@ fn is_within_limit(state: State, slot_risk: Chance) -> Bool { slot_risk <= state
 
 // `closed` means that the next booking would be refused. A slot is `over_limit` if something other
 // than a booking has raised its risk past the limit, such as a reconfirmation.
-pub type Status = open | closed | over_limit | begun
+pub type Status = open | closed | over_limit | awaiting_attendance | completed
 
 pub fn status(state: State, slot_id: Str, slot: Slot, now: Moment) -> Status {
-  if slot.has_begun(now) { return :begun }
+  if slot.has_begun(now) {
+    is_recorded = state.bookings_in(slot_id).all(booking => booking.attended is not none)
+    return if is_recorded { :completed } else { :awaiting_attendance }
+  }
+
   if not is_within_limit(state, risk_of(state, slot_id, slot)) { return :over_limit }
   has_room = obstacle(state, slot_id, slot, now) is none
     and is_within_limit(state, risk_with_one_more(state, slot_id, slot, now))

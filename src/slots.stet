@@ -21,17 +21,24 @@ data SlotView is Json {
   starts: Moment,
   guides: Int,
   booked: Int,
+  arrived: Int,
   risk: Chance,
   status: Status,
 }
 
 fn view(state: State, id: Str, slot: Slot, now: Moment) -> SlotView {
+  bookings = state.bookings_in(id)
   SlotView {
     id,
     starts: slot.starts,
     guides: slot.guides,
-    booked: state.bookings.count_under(id),
-    risk: overbooking.risk_of(state, id, slot),
+    booked: bookings.size,
+    arrived: bookings.count(booking => booking.attended == true),
+    risk: if slot.has_begun(now) {
+      overbooking.prediction(state, id, slot).risk
+    } else {
+      overbooking.risk_of(state, id, slot)
+    },
     status: overbooking.status(state, id, slot, now),
   }
 }

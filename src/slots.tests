@@ -43,7 +43,7 @@ test "a slot closes when it's full, and follows its number of guides" {
     expect is_refused(post_booking(meg, slot), 409, "too_risky")
 
     move_clock(day)
-    expect meg.get(slot).text_at("status") == "begun"
+    expect meg.get(slot).text_at("status") == "awaiting_attendance"
     expect is_refused(meg.patch(slot, `{"guides":2}`), 409, "tour_begun")
   })
 }

@@ -13,10 +13,14 @@ pub data Policy { max_risk: Chance = 0, min_history: MinHistory = 20 }
 // Each guide looks after one visitor.
 pub type Guides = Int where 0 <= it <= 100
 
-// A time at which tours are given.
-pub data Slot { starts: Moment, guides: Guides }
+// What was expected of a tour, and the limit that applied, before any of its attendance was known.
+pub data Prediction { risk: Chance, max_risk: Chance, turnout: Map<Category, Chance> }
 
-pub fn Slot.has_begun(self, now: Moment) -> Bool { now >= @starts }
+// A time at which tours are given. Its prediction is saved when its first attendance is recorded.
+pub data Slot { starts: Moment, guides: Guides, prediction: Prediction? = none }
+
+// A tour with a prediction stays begun, even if the clock is set back.
+pub fn Slot.has_begun(self, now: Moment) -> Bool { now >= @starts or @prediction is not none }
 
 pub data SlotIndexes { starts: store.Index<Moment> }
 
@@ -100,5 +104,14 @@ pub State is saved_state.Stored {
       total: tally => tally.missed,
     )
     tx.guard_rule("each visitor who didn't come counts once", missed_add_up)
+
+    predicted_first = bookings.all_changes(before.bookings, ((slot_id, _), _, booking) => {
+      booking?.attended is none or slots.get(slot_id)?.prediction is not none
+    })
+
+    tx.guard_rule("a tour that has attendance has a prediction", predicted_first)
+
+    prediction_is_final = slots.all_old_rows(before.slots, slot => slot.prediction is none)
+    tx.guard_rule("a slot doesn't change once it has a prediction", prediction_is_final)
   }
 }

@@ -48,7 +48,10 @@ test "a slot that has bookings isn't removed" {
     == "a slot that has bookings isn't removed"
 }
 
+const no_risk = Prediction { risk: 0, max_risk: 0, turnout: Map() }
+
 fn record_as(edit state: State, attended: Bool, counted_in: Category, tally: Tally) {
+  _ = state.slots.update("slot", slot => slot.prediction = no_risk)
   state.bookings.put(("slot", "a"), Booking { ..booking(), attended })
   state.tallies.put(tally_key(counted_in), tally)
 }
@@ -69,4 +72,21 @@ test "each completed appointment counts once, in its own category" {
     == missed
   expect broken_rule(gym(), state => state.tallies.put(tally_key(other), Tally { missed: 1 }))
     == missed
+}
+
+test "attendance needs a prediction, which is then final" {
+  unpredicted = broken_rule(gym(), state => {
+    record_as(edit state, true, walk_in, Tally { attended: 1 })
+    _ = state.slots.update("slot", slot => slot.prediction = none)
+  })
+
+  expect unpredicted == "a tour that has attendance has a prediction"
+
+  var recorded = gym()
+  record_as(edit recorded, true, walk_in, Tally { attended: 1 })
+  revised = broken_rule(recorded, state => {
+    _ = state.slots.update("slot", slot => slot.prediction = Prediction { ..no_risk, risk: 1 })
+  })
+
+  expect revised == "a slot doesn't change once it has a prediction"
 }
