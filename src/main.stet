@@ -13,6 +13,7 @@ import ./accounts
 import ./attendance
 import ./bookings
 import ./policy
+import ./report
 import ./slots
 import ./state { database, manager_role }
 
@@ -22,6 +23,7 @@ fn add_routes(edit router: http.Router<Text>) {
   slots.add_routes(edit router)
   bookings.add_routes(edit router)
   attendance.add_routes(edit router)
+  report.add_routes(edit router)
   router.health("/healthz", () => true)
 }
 

@@ -59,8 +59,7 @@ SlotList is Json { writes_null = true }
 fn list(_: Employee, request: Request, wanted: Wanted) -> SlotList {
   now = Clock.now()
   database.read(request, state => {
-    var in_range = state.slots.all_by(it => it.starts).before(wanted.before)
-    if wanted.from is some(from) { in_range = in_range.from(from) }
+    in_range = state.slots_between(wanted.from, wanted.before)
     page = in_range.page(wanted.cursor, wanted.limit, (id, slot) => {
       shown = view(state, id, slot, now)
       if wanted.status is none or wanted.status == shown.status { some(shown) } else { none }

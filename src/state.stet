@@ -56,6 +56,14 @@ pub fn State.tally(self, category: Category) -> Tally {
   @tallies.get(tally_key(category)) else Tally {}
 }
 
+pub type SlotsByTime = store.Iter<Text, Slot, store.InMemory, store.ByIndex<Moment>>
+
+// Returns the slots that start in a period, earliest first. Either end may be left open.
+pub fn State.slots_between(self, from: Moment?, before: Moment?) -> SlotsByTime {
+  earlier = @slots.all_by(it => it.starts).before(before)
+  if from is some(first) { earlier.from(first) } else { earlier }
+}
+
 pub fn State.bookings_in(self, slot_id: Str) -> List<Booking> {
   @bookings.all().under(slot_id).values()
 }

@@ -1,0 +1,60 @@
+import time
+import server/scenarios { move_clock }
+import ./gym {
+  add_booking, add_slot, hire, log_in, put_attendance, reconfirm, run_tour, with_server,
+}
+
+with scenarios
+
+test "the report sets each prediction beside what happened" {
+  with_server(() => {
+    meg = log_in("meg")
+    expect meg.patch("/policy", `{"max_risk":0.25,"min_history":4}`).status() == 200
+    run_tour(meg, [true, true, false, false])  // With no history, all four are predicted to come.
+    after_first = time.format(Clock.now() + 1m)
+
+    // One visitor comes half the time. The other reconfirms, and that category has no history.
+    slot = add_slot(meg, 1h, 1)
+    (first, second) = (add_booking(meg, slot), add_booking(meg, slot))
+    reconfirm(meg, second)
+    move_clock(1h)
+    for booking in [first, second] { expect put_attendance(meg, booking, true).status() == 200 }
+
+    report = meg.get("/report")
+    expect report.int_at("tours") == 2 and report.int_at("tours_over_limit") == 1
+    expect report.json_at("predicted_overflows") == "0.500000000"
+    expect report.int_at("actual_overflows") == 1
+    expect report.int_at("unattended_visitors") == 1 and report.int_at("idle_guides") == 2
+    expect report.json_at("categories.0")
+      == `{"lead":"under_a_day","reconfirmed":false,"appointments":5,"predicted_arrivals":4.500000000,"actual_arrivals":3}`
+    expect report.json_at("categories.1")
+      == `{"lead":"under_a_day","reconfirmed":true,"appointments":1,"predicted_arrivals":1.000000000,"actual_arrivals":1}`
+
+    expect meg.get("/report?before={after_first}").int_at("categories.0.appointments") == 4
+    expect meg.get("/report?from={after_first}").int_at("categories.0.appointments") == 1
+    expect meg.get("/report?from={after_first}&before=2020-01-01T00:00:00Z").int_at("tours") == 0
+
+    // A correction changes what happened, and not what was predicted.
+    expect put_attendance(meg, second, false).status() == 200
+    corrected = meg.get("/report")
+    expect corrected.json_at("predicted_overflows") == "0.500000000"
+    expect corrected.int_at("actual_overflows") == 0 and corrected.int_at("idle_guides") == 2
+  })
+}
+
+test "the report leaves out tours that are empty, still to come or only partly recorded" {
+  with_server(() => {
+    meg = log_in("meg")
+    _ = add_slot(meg, 30m, 1)
+    _ = add_booking(meg, add_slot(meg, 5h, 1))
+    slot = add_slot(meg, 1h, 2)
+    (first, _) = (add_booking(meg, slot), add_booking(meg, slot))
+    move_clock(1h)
+    expect put_attendance(meg, first, true).status() == 200
+
+    report = meg.get("/report")
+    expect report.int_at("tours") == 0 and report.int_at("tours_awaiting_attendance") == 1
+    expect report.int_at("categories.0.appointments") == 0 and report.int_at("idle_guides") == 0
+    expect hire(meg, "sam").get("/report").status() == 403
+  })
+}
