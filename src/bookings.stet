@@ -5,7 +5,7 @@ import server/http { Created, Reply, Request, Response }
 import server/verbs { Verbs }
 import ./accounts { Employee }
 import ./overbooking
-import ./state { Booking, Contact, database, Name, Visitor }
+import ./state { Booking, Contact, database, Name, State, Visitor }
 import ./turnout { Lead }
 
 pub fn add_routes(edit router: http.Router<Text>) {
@@ -59,6 +59,15 @@ fn create(caller: Employee, request: Request, slot_id: Str, new: NewBooking) -> 
   })
 }
 
+// Returns a booking that can still be reconfirmed or canceled, or refuses. Once the tour has begun
+// it's too late, or a no-show could be kept out of its category's figures.
+fn upcoming_booking(state: State, slot_id: Str, id: Str, now: Moment) -> Booking {
+  booking = error.found(state.bookings.get((slot_id, id)))
+  _ = overbooking.upcoming_slot(state, slot_id, now)
+  if booking.attended is not none { panic("a tour that has attendance has begun") }
+  booking
+}
+
 data Reconfirmation is Json { reconfirmed: Bool }
 
 // This is saved even if it puts the slot over the limit, since refusing it would only hide the
@@ -71,19 +80,16 @@ fn set_reconfirmed(
   answer: Reconfirmation,
 ) -> Response {
   database.write(request, caller, (state, tx) => {
-    var booking = error.found(state.bookings.get((slot_id, id)))
-    _ = overbooking.upcoming_slot(state, slot_id, tx.now)
+    var booking = upcoming_booking(state, slot_id, id, tx.now)
     booking.category.reconfirmed = answer.reconfirmed
     state.bookings.put((slot_id, id), booking)
     http.json_of(200, view(id, booking))
   })
 }
 
-// Once the tour has begun it's too late, or a no-show could be kept out of the figures.
 fn cancel(caller: Employee, request: Request, slot_id: Str, id: Str) -> Response {
   database.write(request, caller, (state, tx) => {
-    _ = error.found(state.bookings.get((slot_id, id)))
-    _ = overbooking.upcoming_slot(state, slot_id, tx.now)
+    _ = upcoming_booking(state, slot_id, id, tx.now)
     state.bookings.remove((slot_id, id))
     http.empty(204)
   })

@@ -1,7 +1,7 @@
 // Works out a slot's risk from the stored bookings and figures, and decides who else it can take.
 import error
 import ./risk { Chance }
-import ./state { Booking, Prediction, Slot, State, Visitor }
+import ./state { Booking, Prediction, Slot, State, tally_key, Visitor }
 import ./turnout { Category }
 
 // A quota on the server's work. Only a limit near 100% or a very low turnout could reach it.
@@ -20,8 +20,16 @@ pub fn Refusal.to_error(self) -> error.Error {
   }
 }
 
+spec fn has_too_little_history(state: State, category: Category) -> Bool {
+  tally = state.tallies.row(tally_key(category)) else return true
+  tally.attended + tally.missed < state.policy.min_history
+}
+
 // Returns the chance that a visitor comes to a tour that hasn't begun.
 pub fn chance_ahead(state: State, category: Category) -> Chance {
+  claim if has_too_little_history(state, category) { result == 1 }
+  claim result >= chance_at_tour(state, category)
+
   min_history = state.policy.min_history
   reconfirmed = state.tally(Category { ..category, reconfirmed: true })
   if category.reconfirmed { return turnout.estimate(reconfirmed, min_history) }
@@ -30,16 +38,37 @@ pub fn chance_ahead(state: State, category: Category) -> Chance {
 
 // Returns the chance that a visitor comes to a tour that has begun.
 pub fn chance_at_tour(state: State, category: Category) -> Chance {
+  claim if has_too_little_history(state, category) { result == 1 }
+
   turnout.estimate(state.tally(category), state.policy.min_history)
 }
 
-fn chances_ahead(state: State, slot_id: Str) -> List<Chance> {
-  state.bookings_in(slot_id).map(booking => chance_ahead(state, booking.category))
+fn chances_ahead(state: State, bookings: [Booking]) -> List<Chance> {
+  claim result.size == bookings.size
+  claim every i, booking in bookings { result[i] == chance_ahead(state, booking.category) }
+
+  bookings.map(booking => chance_ahead(state, booking.category))
 }
 
 // Returns the risk of a slot that hasn't begun.
 pub fn risk_of(state: State, slot_id: Str, slot: Slot) -> Chance {
-  risk.of_too_many(chances_ahead(state, slot_id), slot.guides)
+  risk.of_too_many(chances_ahead(state, state.bookings_in(slot_id)), slot.guides)
+}
+
+// Without history to go on, overbooking counts as sure to leave someone unattended. So no limit
+// below 100% allows it.
+pub proof fn overbooking_needs_history(state: State, slot_id: Str, slot: Slot) {
+  require state.bookings_in(slot_id).size > slot.guides
+  require every booking in state.bookings_in(slot_id) {
+    has_too_little_history(state, booking.category)
+  }
+
+  claim if risk_of(state, slot_id, slot) returns slot_risk { slot_risk == 1 }
+
+  risk.is_certain_if_too_many_always_come(
+    chances_ahead(state, state.bookings_in(slot_id)),
+    slot.guides,
+  )
 }
 
 // Returns the prediction for a tour that has begun. Nobody can reconfirm any more, so each visitor
@@ -70,7 +99,8 @@ fn newcomer(slot: Slot, now: Moment) -> Category {
 
 // Returns the risk that the slot would have if one more booking were made now.
 fn risk_with_one_more(state: State, slot_id: Str, slot: Slot, now: Moment) -> Chance {
-  chances = chances_ahead(state, slot_id) + [chance_ahead(state, newcomer(slot, now))]
+  chances =
+    chances_ahead(state, state.bookings_in(slot_id)) + [chance_ahead(state, newcomer(slot, now))]
   risk.of_too_many(chances, slot.guides)
 }
 

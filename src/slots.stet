@@ -106,11 +106,12 @@ fn set_guides(manager: Manager, request: Request, slot_id: Str, staffing: Staffi
 
 fn delete(manager: Manager, request: Request, slot_id: Str) -> Response {
   database.write(request, manager, (state, _) => {
-    _ = error.found(state.slots.get(slot_id))
+    slot = error.found(state.slots.get(slot_id))
     if state.bookings.count_under(slot_id) > 0 {
       fail error.conflict("That slot has bookings.", code: "has_bookings")
     }
 
+    if slot.prediction is not none { panic("a slot that has a prediction has bookings") }
     state.slots.remove(slot_id)
     http.empty(204)
   })

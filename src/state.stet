@@ -52,6 +52,10 @@ pub fn tally_key(category: Category) -> (Text, Text) {
   (category.lead.name, if category.reconfirmed { "reconfirmed" } else { "unconfirmed" })
 }
 
+pub proof fn categories_are_tallied_apart(a: Category, b: Category) {
+  claim (tally_key(a) == tally_key(b)) == (a == b)
+}
+
 pub fn State.tally(self, category: Category) -> Tally {
   @tallies.get(tally_key(category)) else Tally {}
 }
@@ -65,6 +69,8 @@ pub fn State.slots_between(self, from: Moment?, before: Moment?) -> SlotsByTime 
 }
 
 pub fn State.bookings_in(self, slot_id: Str) -> List<Booking> {
+  claim result.size == @bookings.count_under(slot_id)
+
   @bookings.all().under(slot_id).values()
 }
 
@@ -87,11 +93,14 @@ pub State is saved_state.Stored {
           and overbooking.risk_of(after, slot_id, slot) <= policy.max_risk)
     })
 
-    tx.guard_rule("a new booking leaves its slot within the limit", within_limit)
+    kept_within_limit =
+      tx.keeps_rule("a new booking leaves its slot within the limit", within_limit)
+    proved require kept_within_limit
 
     none_stranded =
       slots.all_changes(before.slots, (id, _, _) => slots.has(id) or bookings.count_under(id) == 0)
-    tx.guard_rule("a slot that has bookings isn't removed", none_stranded)
+    kept_none_stranded = tx.keeps_rule("a slot that has bookings isn't removed", none_stranded)
+    proved require kept_none_stranded
 
     attended_add_up = bookings.totals_match(
       before.bookings,
@@ -101,7 +110,8 @@ pub State is saved_state.Stored {
       totals_before: before.tallies,
       total: tally => tally.attended,
     )
-    tx.guard_rule("each visitor who came counts once", attended_add_up)
+    kept_attended_add_up = tx.keeps_rule("each visitor who came counts once", attended_add_up)
+    proved require kept_attended_add_up
 
     missed_add_up = bookings.totals_match(
       before.bookings,
@@ -111,15 +121,20 @@ pub State is saved_state.Stored {
       totals_before: before.tallies,
       total: tally => tally.missed,
     )
-    tx.guard_rule("each visitor who didn't come counts once", missed_add_up)
+    kept_missed_add_up = tx.keeps_rule("each visitor who didn't come counts once", missed_add_up)
+    proved require kept_missed_add_up
 
     predicted_first = bookings.all_changes(before.bookings, ((slot_id, _), _, booking) => {
       booking?.attended is none or slots.get(slot_id)?.prediction is not none
     })
 
-    tx.guard_rule("a tour that has attendance has a prediction", predicted_first)
+    kept_predicted_first =
+      tx.keeps_rule("a tour that has attendance has a prediction", predicted_first)
+    proved require kept_predicted_first
 
     prediction_is_final = slots.all_old_rows(before.slots, slot => slot.prediction is none)
-    tx.guard_rule("a slot doesn't change once it has a prediction", prediction_is_final)
+    kept_prediction_is_final =
+      tx.keeps_rule("a slot doesn't change once it has a prediction", prediction_is_final)
+    proved require kept_prediction_is_final
   }
 }
