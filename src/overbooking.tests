@@ -1,3 +1,5 @@
+import random
+import ./attendance
 import ./state { tally_key }
 import ./turnout { Tally }
 
@@ -47,4 +49,38 @@ test "some bookings are refused at any limit" {
   expect fill(gym(0, 1)) == (0, "no_guides")
   expect fill(gym(2, 1), now + 168h) == (0, "tour_begun")
   expect fill(gym(2, 1)) == (500, "too_many_bookings")
+}
+
+// This is the harm that the service exists to prevent, so it looks only at who arrives. Half of the
+// visitors reconfirm after the slot has filled, and they come three times as often as the rest.
+test "over many full tours, visitors go unattended less often than the limit allows" {
+  var rng = random.new(each(1, 2, 3)), gym_state = State { policy: state.Policy { max_risk: 0.1 } }
+  var booked = 0, overflows = 0
+  (tours, guides) = (1000, 4)
+  for tour in 0..tours {
+    (slot_id, starts) = (tour.zero_pad(4), now + 2h * tour + 1h)
+    gym_state.slots.insert(slot_id, Slot { starts, guides })
+    var ids = List<Text>()
+    while status(gym_state, slot_id, Slot { starts, guides }, starts - 1h) is :open {
+      id = ids.size.zero_pad(3)
+      _ = book(edit gym_state, slot_id, id, Visitor { name: "Vic", contact: "" }, starts - 1h)
+      ids.push(id)
+    }
+
+    reconfirms = ids.map(_ => rng.below(2) == 0)
+    for i, id in ids {
+      _ = gym_state.bookings.update((slot_id, id), it => it.category.reconfirmed = reconfirms[i])
+    }
+
+    comes = reconfirms.map(has_reconfirmed => rng.float() < if has_reconfirmed { 0.9 } else { 0.3 })
+    for i, id in ids {
+      _ = attendance.record(edit gym_state, slot_id, id, comes[i], starts)
+    }
+
+    booked += ids.size
+    if comes.count(came => came) > guides { overflows += 1 }
+  }
+
+  expect overflows <= tours / 10
+  expect booked >= tours * guides + tours / 2  // It isn't safe just by never overbooking.
 }
