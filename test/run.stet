@@ -1,0 +1,79 @@
+// Fills the largest slot that the limits allow on the built server, with real sockets and files,
+// and checks that it's still there after a kill. This starts in an empty folder, with the program's
+// path in PROGRAM, a free port in PORT, and its address in URL.
+import exec
+import json { Json }
+import settings
+import unix
+import web
+
+data Login is Json { name: Text, password: Text }
+data Session is Json { token: Text }
+data NewSlot is Json { starts: Moment, guides: Int }
+data Slot is Json { id: Text, booked: Int, risk: F64, status: Text }
+data Visitor is Json { name: Text, contact: Text }
+data Bookings is Json { bookings: List<Visitor> }
+
+const most_guides = 100
+const most_bookings = 500
+
+// Starts the server, and waits until it says that it's ready.
+fn start() -> exec.Child {
+  program = settings.program("PROGRAM") else panic("PROGRAM isn't set")
+  options = exec.Start {
+    output: :pipe,
+    error: :inherit,
+    overrides: exec.any_environment(),
+    settings: [
+      exec.EnvVar { name: "MANAGER_NAME", value: "meg" },
+      exec.EnvVar { name: "MANAGER_PASSWORD", value: "a long password" },
+    ],
+  }
+
+  :started(server) = exec.start(program, options) else panic("the server didn't start")
+  if Exec.stream(server, :output)?.next() is none { panic("the server didn't start") }
+  server
+}
+
+fn expect_booking(api: web.Client, slot_id: Str, visitor: Visitor, status: u16) {
+  request = web.Request { method: "POST", body: :json(json.encode(visitor)) }
+  result = api.send("/slots/{slot_id}/bookings", request)
+  if result.status() != status { panic("a booking should have got {status}") }
+}
+
+fn main() {
+  url = settings.url("URL") else panic("URL isn't set")
+  var api = web.Client { site: web.site(url) }, server = start()
+  login = Login { name: "meg", password: "a long password" }
+  token = api.post_json<Session>("/login", json.encode(login)).token
+  api.auth = web.bearer_from_secret(copy token, url)
+
+  new_slot = NewSlot { starts: Clock.now() + 24h, guides: most_guides }
+  id = api.post_json<Slot>("/slots", json.encode(new_slot)).id
+  visitor = Visitor { name: "𠮷".repeat(200), contact: "𠮷".repeat(300) }
+
+  // With no history, the slot isn't overbooked.
+  for _ in 0..most_guides { expect_booking(api, id, visitor, 201) }
+  expect_booking(api, id, visitor, 409)
+
+  // At any risk, only the quota stops it.
+  _ = api.request("/policy", web.Request { method: "PATCH", body: :json(`{"max_risk":1}`) })
+  for _ in most_guides..most_bookings { expect_booking(api, id, visitor, 201) }
+  expect_booking(api, id, visitor, 409)
+
+  _ = exec.stop(server, :kill, 0s)
+  server = start()
+  if api.get_json<Slot>("/slots/{id}")
+      != (Slot { id, booked: most_bookings, risk: 1.0, status: "closed" }) {
+    panic("the slot has changed")
+  }
+
+  saved = api.get_json<Bookings>("/slots/{id}/bookings").bookings
+  if saved != List.filled(most_bookings, visitor) { panic("a booking is lost") }
+
+  // On Windows, :term is a kill.
+  stopped = exec.stop(server, :term, 10s)
+  if stopped is not :exited(0) and Process.system() is not :windows {
+    panic("the server didn't stop cleanly")
+  }
+}
