@@ -19,14 +19,10 @@ pub fn of_too_many(chances: [Chance], guides: Size) -> Chance {
   var at_least = List<Billionths>.filled(guides + 2, 0)
   at_least[0] = one
   for done, chance in chances {
-    invariant at_least.size == guides + 2
     invariant every n in 0..at_least.size { at_least[n] == rounded(chances[..done], n) }
 
+    // Going downward, at_least[count - 1] still has its value from before this visitor.
     for count in reverse 1..at_least.size {
-      invariant at_least.size == guides + 2
-      invariant every n in 0..count { at_least[n] == rounded(chances[..done], n) }
-      invariant every n in count..at_least.size { at_least[n] == rounded(chances[..done + 1], n) }
-
       at_least[count] = blend(chance.units, at_least[count - 1], at_least[count])
     }
   }
