@@ -3,10 +3,11 @@
 ## Open questions
 
 - **What turnout does a booking have while it may still be reconfirmed?** The history of "not
-  reconfirmed" is of people who never did, and they come less often than a new booking will. Using
-  it for new bookings would overbook well past the limit. So until its tour begins, a booking that
-  isn't reconfirmed gets its own category's turnout or that of everyone who booked as far ahead,
-  whichever is higher. This errs toward idle guides.
+  reconfirmed" is of people who never did, and they come less often than a new booking will. In a
+  simulated season with a limit of 10%, using it for new bookings left someone unattended on 59% of
+  tours. So until its tour begins, a booking that isn't reconfirmed gets its own category's turnout
+  or that of everyone who booked as far ahead, whichever is higher. The figures show that as
+  `turnout_before_tour`. It errs toward idle guides.
 - **What should happen to a slot that goes over the limit without a new booking?** A
   reconfirmation, fewer guides, newer figures or a lower limit can each do that. The change is
   saved, since it's a fact or the manager's choice. The slot shows as `over_limit` and takes no
@@ -24,4 +25,25 @@
 4. Each completed appointment counts exactly once in the attendance figures.
 5. A tour's prediction isn't changed once any of its attendance is known.
 6. Only the manager sets the limit, and only staff see visitors' details.
-7. A booking that was accepted is never lost, and a retry doesn't make a second one.
+7. A booking that was accepted is never lost, and a retry with its key doesn't make a second one.
+
+## Other rules
+
+- A category in which nobody has come counts as if one had, or a slot could take any number of them.
+- All history counts equally, however old it is.
+- A booking is for one visitor. Its lead is fixed when it's made, and a day is 24 hours.
+- A name has up to 200 characters and can't be blank, and a contact has up to 300. Two bookings may
+  have the same name or contact.
+- A canceled booking is deleted, and isn't a completed appointment. Nor is one whose attendance is
+  never recorded, so a tour that didn't take place can be left unrecorded.
+- A new slot has to start in the future, and no two start at the same moment. Slots have no length,
+  so it's for the manager not to give the same guides to tours that overlap.
+- A slot with no guides takes no bookings at any limit, which is how to close one by hand. No slot
+  takes more than 500.
+- A tour's prediction is saved when its first attendance is recorded, from the figures and the
+  policy as they are just before that. Each visitor then has their own category's turnout. From then
+  on the tour counts as begun, even if the clock is set back.
+- The report covers tours that had bookings and are fully recorded. It only counts the others that
+  have begun with bookings, as `tours_awaiting_attendance`.
+- A manager can't be removed. Starting the server with a new `MANAGER_NAME` and `MANAGER_PASSWORD`
+  adds another. Staff who forget their password are removed and added again.
