@@ -110,6 +110,21 @@ test "a tour keeps the risk that was predicted before its attendance was known" 
   })
 }
 
+test "attendance waits if the clock is set back to before a tour that has none yet" {
+  with_server(() => {
+    meg = log_in("meg")
+    booking = add_booking(meg, add_slot(meg, 1h, 1))
+    move_clock(1h)
+    expect meg.get("/slots?status=awaiting_attendance").int_at("slots.size") == 1
+
+    move_clock(-30m)
+    expect is_refused(put_attendance(meg, booking, true), 409, "tour_not_begun")
+    move_clock(30m)
+    expect put_attendance(meg, booking, true).status() == 200
+    expect same_day_figures(meg) == (1, 0)
+  })
+}
+
 test "setting the clock back doesn't reopen a tour that has attendance" {
   with_server(() => {
     meg = log_in("meg")

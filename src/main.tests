@@ -57,12 +57,15 @@ test "whatever fails, each appointment counts once" {
     slot = add_slot(meg, 1h, 2)
     booked = [add_booking(meg, slot), add_booking(meg, slot)]
     move_clock(1h)
+    begun = Clock.now()
     replies = simulate(() => tasks.map_index(2, i => put_attendance(meg, booked[i], i == 0)))
 
     (attended, missed) = same_day_figures(meg)
     if replies[0].end is :status(200) { expect attended == 1 }
     if replies[1].end is :status(200) { expect missed == 1 }
 
+    // One fault sets the clock back to before the tour, when attendance is rightly refused.
+    if Clock.now() < begun { move_clock(begun - Clock.now()) }
     for i in 0..2 {
       expect put_attendance(meg, booked[i], i == 0).status() == 200
     }
