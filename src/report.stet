@@ -4,7 +4,7 @@ import server/http { Request }
 import server/verbs { Verbs }
 import ./accounts { Manager }
 import ./risk { Fraction }
-import ./state { Booking, database, Slot }
+import ./state { Booking, database, Prediction, Slot }
 import ./turnout { Category, Lead }
 
 pub fn add_routes(edit router: http.Router<Text>) { router.read("GET /report", show) }
@@ -18,7 +18,7 @@ data CategoryReport is Json {
 }
 
 // An overflow is a tour to which more visitors came than there were guides.
-data Report is Json {
+type Report {
   tours: Int = 0,
   tours_awaiting_attendance: Int = 0,
   tours_over_limit: Int = 0,
@@ -28,6 +28,13 @@ data Report is Json {
   idle_guides: Int = 0,
   categories: List<CategoryReport>,
 }
+  // No category has two rows.
+  // allow(slow-guard): there are eight rows, and the server never reads a report in.
+  claim every i, row in @categories {
+    every j in 0..i { @categories[j].category() != row.category() }
+  }
+
+Report is Json
 
 fn Report.new() -> Report {
   Report {
@@ -38,9 +45,58 @@ fn Report.new() -> Report {
   }
 }
 
+spec fn one_if(condition: Bool) -> Int {
+  if condition { 1 } else { 0 }
+}
+
+// Whether this row is `earlier` with these appointments added, if they're in its category.
+spec fn CategoryReport.adds(
+  self,
+  earlier: CategoryReport,
+  bookings: [Booking],
+  prediction: Prediction,
+) -> Bool {
+  category = Category { lead: earlier.lead, reconfirmed: earlier.reconfirmed }
+  booked = bookings.count(it => it.category == category)
+  came = bookings.count(it => it.category == category and it.attended == true)
+  chance = prediction.turnout.get(category)?.units else 0
+  (@lead, @reconfirmed) == (earlier.lead, earlier.reconfirmed)
+    and @appointments == earlier.appointments + booked
+    and @predicted_arrivals.units == earlier.predicted_arrivals.units + booked * chance
+    and @actual_arrivals == earlier.actual_arrivals + came
+}
+
 // Adds a tour that has begun. One that's only partly recorded isn't compared, since staff record
 // those who came first, and it would look as if everyone had.
 fn Report.add_tour(edit self, slot: Slot, bookings: [Booking]) {
+  spec is_awaited = any booking in bookings { booking.attended is none }
+  spec is_compared = bookings.size > 0 and not is_awaited
+  spec came = bookings.count(booking => booking.attended == true)
+  claim @tours_awaiting_attendance == old @tours_awaiting_attendance + one_if(is_awaited)
+  claim if not is_compared {
+    self == Report { ..old self, tours_awaiting_attendance: @tours_awaiting_attendance }
+  }
+
+  claim if is_compared {
+    slot.prediction is some(saved)
+      and @tours == old @tours + 1
+      and @tours_over_limit == old @tours_over_limit + one_if(saved.risk > saved.max_risk)
+      and @predicted_overflows.units == old @predicted_overflows.units + saved.risk.units
+      and @actual_overflows == old @actual_overflows + one_if(came > slot.guides)
+  }
+
+  // Each guide looks after one visitor, and whoever is left on either side is counted.
+  spec looked_after = min(came, slot.guides)
+  claim if is_compared {
+    @unattended_visitors == old @unattended_visitors + came - looked_after
+      and @idle_guides == old @idle_guides + slot.guides - looked_after
+  }
+
+  claim @categories.size == old @categories.size
+  claim if is_compared and slot.prediction is some(saved) {
+    every i, row in @categories { row.adds((old @categories)[i], bookings, saved) }
+  }
+
   if bookings.is_empty() { return }
   if bookings.any(booking => booking.attended is none) {
     @tours_awaiting_attendance += 1
@@ -59,7 +115,12 @@ fn Report.add_tour(edit self, slot: Slot, bookings: [Booking]) {
     @idle_guides += slot.guides - arrived
   }
 
-  for booking in bookings {
+  for done, booking in bookings {
+    invariant @categories.size == old @categories.size
+    invariant every i, it in @categories {
+      it.adds((old @categories)[i], bookings[..done], prediction)
+    }
+
     chance =
       prediction.turnout.get(booking.category) else panic("a prediction covers every booking")
     edit row = @categories.first_where(it => it.category() == booking.category)

@@ -1,5 +1,5 @@
 import time
-import server/scenarios { move_clock }
+import server/scenarios { TestClient, move_clock }
 import ./gym {
   add_booking, add_slot, hire, log_in, put_attendance, reconfirm, run_tour, with_server,
 }
@@ -57,4 +57,41 @@ test "the report leaves out tours that are empty, still to come or only partly r
     expect report.int_at("categories.0.appointments") == 0 and report.int_at("idle_guides") == 0
     expect hire(meg, "sam").get("/report").status() == 403
   })
+}
+
+test "the report adds up tours that are under, exactly at and over the limit" {
+  with_server(() => {
+    meg = log_in("meg")
+    expect meg.patch("/policy", `{"min_history":2}`).status() == 200
+    run_tour(meg, [true, false])
+
+    // Each visitor has a chance of 1/2, so with one guide the risk is 11/16, exactly the limit.
+    run_overbooked_tour(meg, guides: 1, attendance: [true, true, true, true], max_risk: "0.6875")
+
+    // Then it's 5/6. The risk is 25/36, which rounding takes to a billionth over the limit.
+    run_overbooked_tour(meg, guides: 1, attendance: [false, false], max_risk: "0.694444445")
+
+    // And then 5/8, so with two guides the risk is 125/512, under the limit.
+    run_overbooked_tour(meg, guides: 2, attendance: [true, true, true], max_risk: "0.25")
+
+    report = meg.get("/report")
+    expect report.int_at("tours") == 4 and report.int_at("tours_over_limit") == 1
+    expect report.json_at("predicted_overflows") == "1.626085071"
+    expect report.int_at("actual_overflows") == 2
+    expect report.int_at("unattended_visitors") == 4 and report.int_at("idle_guides") == 2
+    expect report.json_at("categories.0")
+      == `{"lead":"under_a_day","reconfirmed":false,"appointments":11,"predicted_arrivals":7.541666668,"actual_arrivals":8}`
+  })
+}
+
+// Takes the bookings at any risk, and then sets the limit that the tour is judged by.
+fn run_overbooked_tour(manager: TestClient, guides: Int, attendance: [Bool], max_risk: Str) {
+  expect manager.patch("/policy", `{"max_risk":1}`).status() == 200
+  slot = add_slot(manager, 1h, guides)
+  booked = attendance.map(_ => add_booking(manager, slot))
+  expect manager.patch("/policy", "\{\"max_risk\":{max_risk}}").status() == 200
+  move_clock(1h)
+  for i, booking in booked {
+    expect put_attendance(manager, booking, attendance[i]).status() == 200
+  }
 }
