@@ -110,6 +110,27 @@ test "a tour keeps the risk that was predicted before its attendance was known" 
   })
 }
 
+test "in a prediction, a visitor who never reconfirmed has their own category's turnout" {
+  with_server(() => {
+    meg = log_in("meg")
+    expect meg.patch("/policy", `{"max_risk":0.25,"min_history":4}`).status() == 200
+    run_tour(meg, [true, false, false, false])
+    run_tour(meg, [true, true, true, false], reconfirmed: true)
+
+    // While they may still reconfirm, each has a chance of 1/2. Once they can't, it's 1/4.
+    slot = add_slot(meg, 1h, 1)
+    booked = [add_booking(meg, slot), add_booking(meg, slot)]
+    expect meg.get(slot).json_at("risk") == "0.250000000"
+    move_clock(1h)
+    expect meg.get(slot).json_at("risk") == "0.062500000"
+
+    for booking in booked { expect put_attendance(meg, booking, true).status() == 200 }
+    report = meg.get("/report?from={meg.get(slot).text_at("starts")}")
+    expect report.json_at("predicted_overflows") == "0.062500000"
+    expect report.json_at("categories.0.predicted_arrivals") == "0.500000000"
+  })
+}
+
 test "attendance waits if the clock is set back to before a tour that has none yet" {
   with_server(() => {
     meg = log_in("meg")

@@ -2,11 +2,26 @@
 // list of bookings and counts everything afresh. The model calls none of the server's code.
 import json
 import random
+import time
 import server/scenarios { Reply, TestClient, move_clock }
 import ./gym { log_in, post_booking, post_slot, put_attendance, with_server }
 
-data Tour { path: Text, starts: Moment, guides: Int }
-data Visit { path: Text, tour: Int, lead: Int, reconfirmed: Bool = false, came: Bool? = none }
+data Forecast { risk: F64, limit: F64 }
+data Tour { path: Text, starts: Moment, guides: Int, forecast: Forecast? = none }
+
+data Visit {
+  path: Text,
+  tour: Int,
+  lead: Int,
+  reconfirmed: Bool = false,
+  forecast_chance: F64 = 0.0,
+  came: Bool? = none,
+}
+
+// The figures and the report list the categories in this order.
+fn Visit.row(self) -> Int {
+  @lead * 2 + if @reconfirmed { 1 } else { 0 }
+}
 
 const min_history = 3
 
@@ -27,9 +42,13 @@ fn share_who_came(visits: [Visit]) -> F64 {
   F64(max(visits.count(visit => visit.came == true), 1)) / F64(completed)
 }
 
+fn Model.own_chance(self, visit: Visit) -> F64 {
+  share_who_came(@visits.filter(other => other.row() == visit.row()))
+}
+
 fn Model.chance(self, visit: Visit) -> F64 {
   same_lead = @visits.filter(other => other.lead == visit.lead)
-  own = share_who_came(same_lead.filter(other => other.reconfirmed == visit.reconfirmed))
+  own = @own_chance(visit)
   if visit.reconfirmed { own } else { max(own, share_who_came(same_lead)) }
 }
 
@@ -39,9 +58,23 @@ fn more_than(guides: Int, chances: [F64]) -> F64 {
   first * more_than(guides - 1, chances[1..]) + (1.0 - first) * more_than(guides, chances[1..])
 }
 
+fn Model.visits_to(self, tour: Int) -> List<Visit> { @visits.filter(visit => visit.tour == tour) }
+
+fn Model.arrivals(self, tour: Int) -> Int { @visits_to(tour).count(visit => visit.came == true) }
+
+fn Model.is_recorded(self, tour: Int) -> Bool {
+  @visits_to(tour).all(visit => visit.came is not none)
+}
+
 fn Model.risk(self, tour: Int, newcomers: [Visit] = []) -> F64 {
-  visits = @visits.filter(visit => visit.tour == tour) + newcomers
+  visits = @visits_to(tour) + newcomers
   more_than(@tours[tour].guides, visits.map(visit => @chance(visit)))
+}
+
+fn Model.forecast(self, tour: Int) -> Forecast {
+  chances = @visits_to(tour).map(visit => @own_chance(visit))
+  @tours[tour].forecast
+    else Forecast { risk: more_than(@tours[tour].guides, chances), limit: @limit }
 }
 
 fn Model.is_upcoming(self, tour: Int) -> Bool { Clock.now() < @tours[tour].starts }
@@ -58,6 +91,11 @@ fn Model.add_tour(edit self, meg: TestClient, hours_ahead: Int, guides: Int) {
   @tours.push(Tour { path, starts, guides })
 }
 
+fn Model.set_guides(edit self, meg: TestClient, tour: Int, guides: Int) {
+  reply = meg.patch(@tours[tour].path, json.object().put("guides", guides).finish())
+  if is_done(reply, @is_upcoming(tour)) { @tours[tour].guides = guides }
+}
+
 fn Model.book(edit self, meg: TestClient, tour: Int) {
   path = copy @tours[tour].path
   visit = Visit { path: "", tour, lead: lead_at(@tours[tour]) }
@@ -71,6 +109,33 @@ fn Model.book(edit self, meg: TestClient, tour: Int) {
   }
 }
 
+fn Model.reconfirm(edit self, meg: TestClient, at: Int, answer: Bool) {
+  reply = meg.patch(@visits[at].path, json.object().put("reconfirmed", answer).finish())
+  if is_done(reply, @is_upcoming(@visits[at].tour)) { @visits[at].reconfirmed = answer }
+}
+
+fn Model.record(edit self, meg: TestClient, at: Int, came: Bool) {
+  tour = @visits[at].tour
+  if not is_done(put_attendance(meg, @visits[at].path, came), not @is_upcoming(tour)) { return }
+  if @tours[tour].forecast is none {
+    @tours[tour].forecast = @forecast(tour)
+    for i in 0..@visits.size {
+      if @visits[i].tour == tour { @visits[i].forecast_chance = @own_chance(@visits[i]) }
+    }
+  }
+
+  @visits[at].came = came
+}
+
+// Random requests seldom record a whole tour, and the report only compares those that are.
+fn Model.record_tour(edit self, meg: TestClient, tour: Int, edit rng: random.Rng) {
+  everyone_comes = rng.below(4) == 0
+  for at in 0..@visits.size {
+    share = if @visits[at].reconfirmed { 0.8 } else { 0.2 }
+    if @visits[at].tour == tour { @record(meg, at, everyone_comes or rng.float() < share) }
+  }
+}
+
 fn Model.change_visit(edit self, meg: TestClient, edit rng: random.Rng) {
   if @visits.is_empty() { return }
   at = rng.below(@visits.size)
@@ -78,31 +143,83 @@ fn Model.change_visit(edit self, meg: TestClient, edit rng: random.Rng) {
   (is_upcoming, answer) = (@is_upcoming(visit.tour), rng.below(2) == 0)
   match rng.below(10) {
     0 => if is_done(meg.delete(visit.path), is_upcoming) { _ = @visits.remove(at) }
-    1..=3 => {
-      body = json.object().put("reconfirmed", answer).finish()
-      if is_done(meg.patch(visit.path, body), is_upcoming) { @visits[at].reconfirmed = answer }
-    }
-    else => if is_done(put_attendance(meg, visit.path, answer), not is_upcoming) {
-      @visits[at].came = answer
-    }
+    1..=3 => @reconfirm(meg, at, answer)
+    else => @record(meg, at, answer)
   }
 }
 
-fn Model.expect_same(self, meg: TestClient) {
+fn is_near(reply: Reply, field: Str, expected: F64) -> Bool {
+  reply.json_at(field).to_float() is some(shown) and (shown - expected).abs() < 1e-7
+}
+
+fn Model.expect_same_figures(self, meg: TestClient) {
   figures = meg.get("/figures")
   for row in 0..8 {
-    alike = @visits.filter(visit => visit.lead == row / 2 and visit.reconfirmed == (row % 2 == 1))
+    alike = @visits.filter(visit => visit.row() == row)
     expect figures.int_at("categories.{row}.attended") == alike.count(visit => visit.came == true)
     expect figures.int_at("categories.{row}.missed") == alike.count(visit => visit.came == false)
-  }
+    is_enough = alike.count(visit => visit.came is not none) >= min_history
+    expect figures.json_at("categories.{row}.has_enough_history") == "{is_enough}"
 
-  for index, tour in @tours {
-    if not @is_upcoming(index) { continue }
-    shown = meg.get(tour.path)
-    risk = shown.json_at("risk").to_float() else panic("a risk is a number")
-    expect (risk - @risk(index)).abs() < 1e-7
-    expect (shown.text_at("status") == "over_limit") == (@risk(index) > @limit)
+    sample = Visit { path: "", tour: 0, lead: row / 2, reconfirmed: row % 2 == 1 }
+    expect is_near(figures, "categories.{row}.turnout", @own_chance(sample))
+    expect is_near(figures, "categories.{row}.turnout_before_tour", @chance(sample))
   }
+}
+
+fn Model.expect_same_tour(self, meg: TestClient, tour: Int) {
+  shown = meg.get(@tours[tour].path)
+  expect shown.int_at("guides") == @tours[tour].guides
+  expect shown.int_at("booked") == @visits_to(tour).size
+  expect shown.int_at("arrived") == @arrivals(tour)
+  if @is_upcoming(tour) {
+    expect is_near(shown, "risk", @risk(tour))
+    expect (shown.text_at("status") == "over_limit") == (@risk(tour) > @limit)
+  } else {
+    expect is_near(shown, "risk", @forecast(tour).risk)
+    expect shown.text_at("status")
+      == if @is_recorded(tour) { "completed" } else { "awaiting_attendance" }
+  }
+}
+
+// Compares the report on the tours that start in a period.
+fn Model.expect_same_report(self, meg: TestClient, from: Moment, before: Moment) {
+  report = meg.get("/report?from={time.format(from)}&before={time.format(before)}")
+  begun = List.filled_by(@tours.size, tour => tour).filter(tour => {
+    from <= @tours[tour].starts < before and not @is_upcoming(tour) and @visits_to(tour).size > 0
+  })
+
+  compared = begun.filter(tour => @is_recorded(tour))
+  expect report.int_at("tours") == compared.size
+  expect report.int_at("tours_awaiting_attendance") == begun.size - compared.size
+
+  forecasts = compared.map(tour => @forecast(tour))
+  expect report.int_at("tours_over_limit") == forecasts.count(it => it.risk > it.limit)
+  expect is_near(report, "predicted_overflows", forecasts.sum(it => it.risk))
+
+  excesses = compared.map(tour => @arrivals(tour) - @tours[tour].guides)
+  expect report.int_at("actual_overflows") == excesses.count(excess => excess > 0)
+  expect report.int_at("unattended_visitors") == excesses.sum(excess => max(excess, 0))
+  expect report.int_at("idle_guides") == excesses.sum(excess => max(-excess, 0))
+
+  for row in 0..8 {
+    alike = @visits.filter(visit => visit.row() == row and compared.has(visit.tour))
+    came = alike.count(visit => visit.came == true)
+    predicted = alike.sum(visit => visit.forecast_chance)
+    expect report.int_at("categories.{row}.appointments") == alike.size
+    expect report.int_at("categories.{row}.actual_arrivals") == came
+    expect is_near(report, "categories.{row}.predicted_arrivals", predicted)
+  }
+}
+
+fn Model.expect_same(self, meg: TestClient, edit rng: random.Rng) {
+  @expect_same_figures(meg)
+  for tour in 0..@tours.size { @expect_same_tour(meg, tour) }
+
+  // Between them these cover every tour, and one starts exactly where they meet.
+  split = @tours[rng.below(@tours.size)].starts
+  @expect_same_report(meg, Moment.epoch(), split)
+  @expect_same_report(meg, split, split + 24h * 365)
 }
 
 test "the server agrees with a plain model" with scenarios {
@@ -112,19 +229,35 @@ test "the server agrees with a plain model" with scenarios {
     meg = log_in("meg")
     expect meg.patch("/policy", json.object().put("min_history", min_history).finish()).status()
       == 200
-    for _ in 0..25 {
+    for _ in 0..32 {
       // No share of a few visitors is this close to one of these limits, so floats are enough.
-      model.limit = [0.0, 0.1234, 0.3456, 0.5678][rng.below(4)]
+      model.limit = [0.0, 0.1234, 0.3456, 0.5678, 0.8765][rng.below(5)]
       expect meg.patch("/policy", "\{\"max_risk\":{model.limit}}").status() == 200
-      model.add_tour(meg, [2, 2, 30, 30, 80, 170][rng.below(6)], rng.below(4))
-      for _ in 0..6 {
+      model.add_tour(meg, [2, 2, 30, 30, 80, 170][rng.below(6)], rng.below(6))
+      for _ in 0..8 {
         model.book(meg, max(model.tours.size - 1 - rng.below(3) * rng.below(3), 0))
       }
 
       for _ in 0..12 { model.change_visit(meg, edit rng) }
-      model.expect_same(meg)
+      newest = model.tours.size - 1
+      for at in 0..model.visits.size {
+        if model.visits[at].tour == newest and rng.below(3) == 0 { model.reconfirm(meg, at, true) }
+      }
+
+      // This mostly takes guides away, since a tour within the limit seldom overflows.
+      model.set_guides(meg, max(newest - rng.below(4), 0), rng.below(3))
+      for _ in 0..2 {
+        model.record_tour(meg, max(newest - rng.below(6), 0), edit rng)
+      }
+
+      model.expect_same(meg, edit rng)
       move_clock(20h)
     }
+
+    // A report of zeros would agree with a wrong sum.
+    report = meg.get("/report")
+    expect report.int_at("tours_over_limit") > 0 and report.int_at("idle_guides") > 0
+    expect report.int_at("unattended_visitors") > report.int_at("actual_overflows")
   })
 
   expect model.overbooked > 0  // Otherwise the run would show very little.
