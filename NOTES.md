@@ -22,10 +22,12 @@
 1. No booking is accepted if it takes a slot's calculated risk above the manager's limit.
 2. The calculated risk never understates the chance that more visitors arrive than there are guides.
 3. A category with too little history is assumed always to show up.
-4. Each completed appointment counts exactly once in the attendance figures.
+4. Each completed appointment counts exactly once in the attendance figures. Its attendance can be
+   corrected, but it's never deleted, cleared or moved to another category.
 5. A tour's prediction isn't changed once any of its attendance is known.
 6. Only the manager sets the limit, and only staff see visitors' details.
 7. A booking that was accepted is never lost, and a retry with its key doesn't make a second one.
+8. Once a tour has begun, no booking is added to it, removed or moved to another category.
 
 ## Other rules
 

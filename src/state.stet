@@ -124,6 +124,31 @@ pub State is saved_state.Stored {
     kept_missed_add_up = tx.keeps_rule("each visitor who didn't come counts once", missed_add_up)
     proved require kept_missed_add_up
 
+    // The totals above would still match if an appointment were dropped along with its count.
+    completed_stay = bookings.all_changes(before.bookings, (_, old_booking, booking) => {
+      old_booking?.attended is none
+        or (booking?.attended is not none and booking?.category == old_booking?.category)
+    })
+
+    kept_completed_stay =
+      tx.keeps_rule("a completed appointment stays completed, in its category", completed_stay)
+    proved require kept_completed_stay
+
+    // Otherwise a no-show could be kept out of its category's figures before it's recorded.
+    begun_is_settled = bookings.all_changes(
+      before.bookings,
+      ((slot_id, _), old_booking, booking) => {
+        booking?.category == old_booking?.category
+          or not (before.slots.get(slot_id) is some(slot) and slot.has_begun(tx.now))
+      },
+    )
+
+    kept_begun_is_settled = tx.keeps_rule(
+      "a tour that has begun keeps its bookings and their categories",
+      begun_is_settled,
+    )
+    proved require kept_begun_is_settled
+
     predicted_first = bookings.all_changes(before.bookings, ((slot_id, _), _, booking) => {
       booking?.attended is none or slots.get(slot_id)?.prediction is not none
     })

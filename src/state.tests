@@ -2,8 +2,13 @@
 // would notice if a rule were weakened or removed.
 
 // Returns the name of the rule that this edit breaks, or "" if it's allowed.
-fn broken_rule(before: State, make_edit: fn(edit State), role: Int = 0) -> Text {
-  var after = copy before, tx = saved_state.fake_tx("sam", Moment.epoch(), role)
+fn broken_rule(
+  before: State,
+  make_edit: fn(edit State),
+  role: Int = 0,
+  now: Moment = Moment.epoch(),
+) -> Text {
+  var after = copy before, tx = saved_state.fake_tx("sam", now, role)
   make_edit(edit after)
   saved_state.run_rules(before, after, edit tx)
   if tx.broken_rule is some(failure) { "{failure.text()}" } else { "" }
@@ -25,10 +30,12 @@ fn booking() -> Booking {
   }
 }
 
+const tour_starts = Moment.epoch() + 1h
+
 // A gym with one slot, which has two guides and one booking.
 fn gym() -> State {
   var state = State {}
-  state.slots.insert("slot", Slot { starts: Moment.epoch() + 1h, guides: 2 })
+  state.slots.insert("slot", Slot { starts: tour_starts, guides: 2 })
   state.bookings.insert(("slot", "a"), booking())
   state
 }
@@ -89,4 +96,54 @@ test "attendance needs a prediction, which is then final" {
   })
 
   expect revised == "a slot doesn't change once it has a prediction"
+}
+
+test "a completed appointment isn't dropped or moved, even along with its count" {
+  rule = "a completed appointment stays completed, in its category"
+  (attended, tally) = each((true, Tally { attended: 1 }), (false, Tally { missed: 1 }))
+  var recorded = gym()
+  record_as(edit recorded, attended, walk_in, tally)
+
+  deleted = broken_rule(recorded, state => {
+    state.bookings.remove(("slot", "a"))
+    state.tallies.remove(tally_key(walk_in))
+  })
+
+  cleared = broken_rule(recorded, state => {
+    state.bookings.put(("slot", "a"), booking())
+    state.tallies.remove(tally_key(walk_in))
+  })
+
+  category =
+    each(Category { ..walk_in, reconfirmed: true }, Category { ..walk_in, lead: :under_a_week })
+  moved = broken_rule(recorded, state => {
+    state.bookings.put(("slot", "a"), Booking { ..booking(), category, attended })
+    state.tallies.remove(tally_key(walk_in))
+    state.tallies.put(tally_key(category), tally)
+  })
+
+  expect deleted == rule and cleared == rule and moved == rule
+}
+
+test "a completed appointment's attendance and visitor can be corrected" {
+  var recorded = gym()
+  record_as(edit recorded, true, walk_in, Tally { attended: 1 })
+  corrected = broken_rule(recorded, state => {
+    record_as(edit state, false, walk_in, Tally { missed: 1 })
+    _ = state.bookings.update(("slot", "a"), it => it.visitor.name = "Victoria")
+  })
+
+  expect corrected == ""
+}
+
+test "a tour's bookings can change until the moment it begins" {
+  rule = "a tour that has begun keeps its bookings and their categories"
+  (now, expected) = each((tour_starts - 1ms, ""), (tour_starts, rule))
+  added = Booking { ..booking(), booked_at: now }
+  reconfirmed = Booking { ..booking(), category: Category { ..walk_in, reconfirmed: true } }
+  expect broken_rule(gym(), state => state.bookings.insert(("slot", "b"), added), now: now)
+    == expected
+  expect broken_rule(gym(), state => state.bookings.put(("slot", "a"), reconfirmed), now: now)
+    == expected
+  expect broken_rule(gym(), state => state.bookings.remove(("slot", "a")), now: now) == expected
 }
