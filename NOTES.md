@@ -24,16 +24,18 @@
 3. A category with too little history is assumed always to show up.
 4. Each completed appointment counts exactly once in the attendance figures. Its attendance can be
    corrected, but it's never deleted, cleared or moved to another category.
-5. A tour's prediction isn't changed once any of its attendance is known.
+5. A tour's prediction isn't changed once any of its attendance is known, and is never made from
+   that attendance.
 6. Only the manager sets the limit, and only staff see visitors' details.
 7. A booking that was accepted is never lost, and a retry with its key doesn't make a second one.
 8. Once a tour has begun, no booking is added to it, removed or moved to another category.
+9. A booking's lead is how far ahead it was made, and never changes.
 
 ## Other rules
 
 - A category in which nobody has come counts as if one had, or a slot could take any number of them.
 - All history counts equally, however old it is.
-- A booking is for one visitor. Its lead is fixed when it's made, and a day is 24 hours.
+- A booking is for one visitor. In its lead, a day is 24 hours.
 - A name has up to 200 characters and can't be blank, and a contact has up to 300. Two bookings may
   have the same name or contact.
 - A canceled booking is deleted, and isn't a completed appointment. Nor is one whose attendance is

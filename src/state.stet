@@ -85,7 +85,9 @@ pub State is saved_state.Stored {
     State { policy, slots, bookings, tallies } = after
 
     policy_is_managers = policy == before.policy or tx.role >= manager_role
-    tx.guard_rule("only the manager changes the policy", policy_is_managers)
+    kept_policy_is_managers =
+      tx.keeps_rule("only the manager changes the policy", policy_is_managers)
+    proved require kept_policy_is_managers
 
     within_limit = bookings.all_changes(before.bookings, ((slot_id, _), old_booking, _) => {
       old_booking is not none
@@ -149,6 +151,20 @@ pub State is saved_state.Stored {
     )
     proved require kept_begun_is_settled
 
+    lead_is_fixed = bookings.all_changes(
+      before.bookings,
+      ((slot_id, _), old_booking, new_booking) => {
+        booking = new_booking else return true
+        if old_booking is some(earlier) { return booking.category.lead == earlier.category.lead }
+        slots.get(slot_id) is some(slot)
+          and booking.category.lead == turnout.lead_of(slot.starts - tx.now)
+      },
+    )
+
+    kept_lead_is_fixed =
+      tx.keeps_rule("a booking's lead is how far ahead it was made", lead_is_fixed)
+    proved require kept_lead_is_fixed
+
     predicted_first = bookings.all_changes(before.bookings, ((slot_id, _), _, booking) => {
       booking?.attended is none or slots.get(slot_id)?.prediction is not none
     })
@@ -161,5 +177,19 @@ pub State is saved_state.Stored {
     kept_prediction_is_final =
       tx.keeps_rule("a slot doesn't change once it has a prediction", prediction_is_final)
     proved require kept_prediction_is_final
+
+    // `before` has none of this change's attendance, so no tour is predicted from its own outcome.
+    predicted_blind = slots.all_changes(before.slots, (id, old_slot, new_slot) => {
+      saved = new_slot?.prediction else return true
+      old_slot is some(slot)
+        and slot.has_begun(tx.now)
+        and saved == overbooking.prediction(before, id, slot)
+    })
+
+    kept_predicted_blind = tx.keeps_rule(
+      "a tour is predicted once it has begun, from the earlier figures",
+      predicted_blind,
+    )
+    proved require kept_predicted_blind
   }
 }

@@ -50,12 +50,19 @@ test "a new booking leaves its slot within the limit" {
   ) == rule
 }
 
+test "a booking's lead is how far ahead it was made" {
+  rule = "a booking's lead is how far ahead it was made"
+  early = Booking { ..booking(), category: Category { ..walk_in, lead: :under_a_week } }
+  expect broken_rule(gym(), state => state.bookings.insert(("slot", "b"), early)) == rule
+  expect broken_rule(gym(), state => state.bookings.put(("slot", "a"), early)) == rule
+}
+
 test "a slot that has bookings isn't removed" {
   expect broken_rule(gym(), state => state.slots.remove("slot"))
     == "a slot that has bookings isn't removed"
 }
 
-const no_risk = Prediction { risk: 0, max_risk: 0, turnout: Map() }
+const no_risk = Prediction { risk: 0, max_risk: 0, turnout: Map.of_pairs([(walk_in, Chance(1))]) }
 
 fn record_as(edit state: State, attended: Bool, counted_in: Category, tally: Tally) {
   _ = state.slots.update("slot", slot => slot.prediction = no_risk)
@@ -63,26 +70,26 @@ fn record_as(edit state: State, attended: Bool, counted_in: Category, tally: Tal
   state.tallies.put(tally_key(counted_in), tally)
 }
 
+fn broken_at_tour(make_edit: fn(edit State)) -> Text {
+  broken_rule(gym(), make_edit, now: tour_starts)
+}
+
 test "each completed appointment counts once, in its own category" {
   (came, missed) = ("each visitor who came counts once", "each visitor who didn't come counts once")
   other = Category { ..walk_in, reconfirmed: true }
-  expect broken_rule(gym(), state => record_as(edit state, true, walk_in, Tally { attended: 1 }))
-    == ""
-  expect broken_rule(gym(), state => record_as(edit state, true, walk_in, Tally {})) == came
-  expect broken_rule(gym(), state => record_as(edit state, true, walk_in, Tally { attended: 2 }))
+  expect broken_at_tour(state => record_as(edit state, true, walk_in, Tally { attended: 1 })) == ""
+  expect broken_at_tour(state => record_as(edit state, true, walk_in, Tally {})) == came
+  expect broken_at_tour(state => record_as(edit state, true, walk_in, Tally { attended: 2 }))
     == came
-  expect broken_rule(gym(), state => record_as(edit state, true, other, Tally { attended: 1 }))
-    == came
-  expect broken_rule(gym(), state => record_as(edit state, false, walk_in, Tally { missed: 1 }))
-    == ""
-  expect broken_rule(gym(), state => record_as(edit state, false, walk_in, Tally { missed: 2 }))
+  expect broken_at_tour(state => record_as(edit state, true, other, Tally { attended: 1 })) == came
+  expect broken_at_tour(state => record_as(edit state, false, walk_in, Tally { missed: 1 })) == ""
+  expect broken_at_tour(state => record_as(edit state, false, walk_in, Tally { missed: 2 }))
     == missed
-  expect broken_rule(gym(), state => state.tallies.put(tally_key(other), Tally { missed: 1 }))
-    == missed
+  expect broken_at_tour(state => state.tallies.put(tally_key(other), Tally { missed: 1 })) == missed
 }
 
 test "attendance needs a prediction, which is then final" {
-  unpredicted = broken_rule(gym(), state => {
+  unpredicted = broken_at_tour(state => {
     record_as(edit state, true, walk_in, Tally { attended: 1 })
     _ = state.slots.update("slot", slot => slot.prediction = none)
   })
@@ -96,6 +103,25 @@ test "attendance needs a prediction, which is then final" {
   })
 
   expect revised == "a slot doesn't change once it has a prediction"
+}
+
+test "a tour isn't predicted early, or from its own outcome" {
+  rule = "a tour is predicted once it has begun, from the earlier figures"
+  no_show = Tally { missed: 1 }
+  expect broken_rule(gym(), state => record_as(edit state, false, walk_in, no_show)) == rule
+
+  // This no-show takes the category's turnout from 1 to 1/2.
+  var with_history = gym()
+  with_history.policy.min_history = 1
+  with_history.tallies.put(tally_key(walk_in), Tally { attended: 1 })
+  (chance, expected) = each((Chance(1), ""), (Chance(0.5), rule))
+  predicted = broken_rule(with_history, state => {
+    record_as(edit state, false, walk_in, Tally { attended: 1, missed: 1 })
+    prediction = Prediction { ..no_risk, turnout: Map.of_pairs([(walk_in, chance)]) }
+    _ = state.slots.update("slot", slot => slot.prediction = prediction)
+  }, now: tour_starts)
+
+  expect predicted == expected
 }
 
 test "a completed appointment isn't dropped or moved, even along with its count" {
