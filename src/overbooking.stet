@@ -1,8 +1,10 @@
 // Works out a slot's risk from the stored bookings and figures, and decides who else it can take.
+part overbooking_spec
+
 import error
 import ./risk { Chance }
 import ./state { Booking, Prediction, Slot, State, tally_key, Visitor }
-import ./turnout { Category }
+import ./turnout { Category, Tally }
 
 // A quota on the server's work. Only a limit near 100% or a very low turnout could reach it.
 pub const max_bookings = 500
@@ -20,13 +22,9 @@ pub fn Refusal.to_error(self) -> error.Error {
   }
 }
 
-spec fn has_too_little_history(state: State, category: Category) -> Bool {
-  tally = state.tallies.row(tally_key(category)) else return true
-  tally.attended + tally.missed < state.policy.min_history
-}
-
 // Returns the chance that a visitor comes to a tour that hasn't begun.
 pub fn chance_ahead(state: State, category: Category) -> Chance {
+  claim result == turnout_ahead(state, category)
   claim if has_too_little_history(state, category) { result == 1 }
   claim result >= chance_at_tour(state, category)
 
@@ -38,6 +36,7 @@ pub fn chance_ahead(state: State, category: Category) -> Chance {
 
 // Returns the chance that a visitor comes to a tour that has begun.
 pub fn chance_at_tour(state: State, category: Category) -> Chance {
+  claim result == turnout_at_tour(state, category)
   claim if has_too_little_history(state, category) { result == 1 }
 
   turnout.estimate(state.tally(category), state.policy.min_history)
@@ -52,6 +51,12 @@ fn chances_ahead(state: State, bookings: [Booking]) -> List<Chance> {
 
 // Returns the risk of a slot that hasn't begun.
 pub fn risk_of(state: State, slot_id: Str, slot: Slot) -> Chance {
+  claim risk.is_risk_of(result, turnouts_ahead(state, slot_id), slot.guides)
+
+  proof risk.is_exact_but_for_rounding_up(
+    chances_ahead(state, state.bookings_in(slot_id)),
+    slot.guides,
+  )
   risk.of_too_many(chances_ahead(state, state.bookings_in(slot_id)), slot.guides)
 }
 

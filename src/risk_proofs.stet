@@ -30,11 +30,17 @@ spec fn rolls_bringing(chances: [Chance], count: Int) -> Int {
     + (one - last.units) * rolls_bringing(others, count)
 }
 
+// Whether `risk` is the exact chance that too many arrive, or at most a billionth for each visitor
+// above it.
+pub spec fn is_risk_of(risk: Chance, chances: [Chance], guides: Size) -> Bool {
+  rolls = all_rolls(chances.size)
+  exact = rolls_bringing(chances, guides + 1) * one
+  exact <= risk.units * rolls <= exact + chances.size * rolls
+}
+
 // The risk is never below the exact chance, and at most a billionth for each visitor above it.
 pub proof fn is_exact_but_for_rounding_up(chances: [Chance], guides: Size) {
-  spec rolls = all_rolls(chances.size)
-  spec exact = rolls_bringing(chances, guides + 1) * one
-  claim exact <= of_too_many(chances, guides).units * rolls <= exact + chances.size * rolls
+  claim is_risk_of(of_too_many(chances, guides), chances, guides)
 
   rounding_is_bounded(chances, guides + 1)
 }

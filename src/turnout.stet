@@ -40,8 +40,17 @@ pub type MinHistory = Int where it >= 1
 
 pub fn Tally.is_enough(self, min_history: MinHistory) -> Bool { @completed() >= min_history }
 
+// What an estimate should be, for claims.
+pub spec fn share_who_came(attended: Int, missed: Int, min_history: MinHistory) -> Chance {
+  require attended >= 0 and missed >= 0
+
+  if attended + missed < min_history { return 1 }
+  Chance.units((max(attended, 1) * 1_000_000_000).ceil_div(attended + missed))
+}
+
 // Returns the share of a category's visitors who came, rounded up.
 pub fn estimate(tally: Tally, min_history: MinHistory) -> Chance {
+  claim result == share_who_came(tally.attended, tally.missed, min_history)
   spec completed = tally.attended + tally.missed
   claim if completed < min_history { result == 1 }
   claim if completed >= min_history {

@@ -1,0 +1,33 @@
+// What a slot's risk should be, for the claims in overbooking.stet. It's written from the stored
+// rows alone and calls none of the code that it judges, so that one slip can't change both.
+part of overbooking
+
+spec fn history(state: State, category: Category) -> Tally {
+  state.tallies.row(tally_key(category)) else Tally { attended: 0, missed: 0 }
+}
+
+spec fn has_too_little_history(state: State, category: Category) -> Bool {
+  tally = state.tallies.row(tally_key(category)) else return true
+  tally.attended + tally.missed < state.policy.min_history
+}
+
+spec fn turnout_at_tour(state: State, category: Category) -> Chance {
+  own = history(state, category)
+  turnout.share_who_came(own.attended, own.missed, state.policy.min_history)
+}
+
+spec fn turnout_ahead(state: State, category: Category) -> Chance {
+  if category.reconfirmed { return turnout_at_tour(state, category) }
+  own = history(state, category)
+  others = history(state, Category { lead: category.lead, reconfirmed: true })
+  (attended, missed) = (own.attended + others.attended, own.missed + others.missed)
+  max(
+    turnout_at_tour(state, category),
+    turnout.share_who_came(attended, missed, state.policy.min_history),
+  )
+}
+
+// The chance that each of a slot's visitors comes, while they may still reconfirm.
+spec fn turnouts_ahead(state: State, slot_id: Str) -> [Chance] {
+  state.stored_bookings(slot_id).map(booking => turnout_ahead(state, booking.category))
+}

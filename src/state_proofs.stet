@@ -1,0 +1,27 @@
+// Why a walk over a slot's rows finds just its bookings.
+part of state
+
+type BookingRow = ((Text, Text), Booking)
+
+// Whether these are some of the slot's rows, in the order of their keys.
+spec fn are_in_order(state: State, slot_id: Str, rows: [BookingRow]) -> Bool {
+  (every j in 0..rows.size {
+    every i in 0..j { rows[i].0 < rows[j].0 }
+  })
+    and every (key, booking) in rows {
+      key.0 == slot_id and identical(state.bookings.row(key), some(booking))
+    }
+}
+
+// There's only one way to list all of a slot's rows in order.
+proof fn rows_in_order_are_unique(state: State, slot_id: Str, rows: [BookingRow]) {
+  require are_in_order(state, slot_id, rows)
+  require every (key, _) in state.bookings.entries() {
+    key.0 != slot_id or any row in rows { row.0 == key }
+  }
+
+  claim identical(rows.map(row => row.1), state.stored_bookings(slot_id))
+
+  stored = state.bookings.entries().filter(row => row.0.0 == slot_id)
+  same_members_sorted(rows, stored, (a, b) => a.0 < b.0)
+}
