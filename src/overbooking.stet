@@ -3,7 +3,7 @@ part overbooking_spec
 
 import error
 import ./risk { Chance }
-import ./state { Booking, Prediction, Slot, State, tally_key, Visitor }
+import ./state { Booking, newest_booking_is_last, Prediction, Slot, State, tally_key, Visitor }
 import ./turnout { Category, Tally }
 
 // A quota on the server's work. Only a limit near 100% or a very low turnout could reach it.
@@ -51,6 +51,7 @@ fn chances_ahead(state: State, bookings: [Booking]) -> List<Chance> {
 
 // Returns the risk of a slot that hasn't begun.
 pub fn risk_of(state: State, slot_id: Str, slot: Slot) -> Chance {
+  claim result.units == risk.rounded(turnouts_ahead(state, slot_id), slot.guides + 1)
   claim risk.is_risk_of(result, turnouts_ahead(state, slot_id), slot.guides)
 
   proof risk.is_exact_but_for_rounding_up(
@@ -104,6 +105,9 @@ fn newcomer(slot: Slot, now: Moment) -> Category {
 
 // Returns the risk that the slot would have if one more booking were made now.
 fn risk_with_one_more(state: State, slot_id: Str, slot: Slot, now: Moment) -> Chance {
+  spec next = turnout_ahead(state, category_if_booked(slot, now))
+  claim result.units == risk.rounded(turnouts_ahead(state, slot_id) + [next], slot.guides + 1)
+
   chances =
     chances_ahead(state, state.bookings_in(slot_id)) + [chance_ahead(state, newcomer(slot, now))]
   risk.of_too_many(chances, slot.guides)
@@ -129,24 +133,64 @@ fn is_within_limit(state: State, slot_risk: Chance) -> Bool { slot_risk <= state
 pub type Status = open | closed | over_limit | awaiting_attendance | completed
 
 pub fn status(state: State, slot_id: Str, slot: Slot, now: Moment) -> Status {
+  spec is_over_limit = not is_acceptable(state, turnouts_ahead(state, slot_id), slot)
+  spec is_awaited = any booking in state.stored_bookings(slot_id) { booking.attended is none }
+  claim (result is :over_limit) == (is_upcoming(slot, now) and is_over_limit)
+  claim (result is :open) == has_room(state, slot_id, slot, now)
+  claim (result is :awaiting_attendance) == (not is_upcoming(slot, now) and is_awaited)
+  claim (result is :completed) == (not is_upcoming(slot, now) and not is_awaited)
+
+  proof risk.another_visitor_never_lowers_it(
+    turnouts_ahead(state, slot_id),
+    turnout_ahead(state, category_if_booked(slot, now)),
+    slot.guides + 1,
+  )
   if slot.has_begun(now) {
     is_recorded = state.bookings_in(slot_id).all(booking => booking.attended is not none)
     return if is_recorded { :completed } else { :awaiting_attendance }
   }
 
   if not is_within_limit(state, risk_of(state, slot_id, slot)) { return :over_limit }
-  has_room = obstacle(state, slot_id, slot, now) is none
+  is_open = obstacle(state, slot_id, slot, now) is none
     and is_within_limit(state, risk_with_one_more(state, slot_id, slot, now))
-  if has_room { :open } else { :closed }
+  if is_open { :open } else { :closed }
 }
 
 // Adds a booking, or refuses it. It judges the slot as it would be saved, with the booking
 // in it, so the caller has to discard the state after a failure, as a change to the store does.
 pub fn book(edit state: State, slot_id: Str, id: Str, visitor: Visitor, now: Moment) -> Booking {
+  // Rounding depends on the visitors' order, so this is exact only if the newcomer goes last.
+  claim if (old state).is_newest_id(slot_id, id) {
+    succeeds
+      == ((old state).slots.row(slot_id) is some(wanted)
+        and has_room(old state, slot_id, wanted, now))
+  }
+
+  claim if succeeds {
+    state.slots.row(slot_id) is some(booked)
+      and result == Booking {
+        visitor,
+        booked_at: now,
+        category: category_if_booked(booked, now),
+        attended: none,
+      }
+      and state.bookings.row((slot_id, id)) == result
+      and state.bookings.differs_only_at(old state.bookings, (slot_id, id))
+  }
+
   slot = error.found(state.slots.get(slot_id))
   if obstacle(state, slot_id, slot, now) is some(refusal) { fail refusal.to_error() }
   booking = Booking { visitor, booked_at: now, category: newcomer(slot, now) }
   state.bookings.insert((slot_id, id), booking)
+  prove if (old state).is_newest_id(slot_id, id) {
+    identical(
+      turnouts_ahead(state, slot_id),
+      turnouts_ahead(old state, slot_id) + [turnout_ahead(old state, booking.category)],
+    )
+  } by {
+    newest_booking_is_last(old state, state, slot_id, id, booking)
+  }
+
   if not is_within_limit(state, risk_of(state, slot_id, slot)) { fail Refusal.too_risky.to_error() }
   booking
 }

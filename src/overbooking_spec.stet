@@ -1,5 +1,6 @@
-// What a slot's risk should be, for the claims in overbooking.stet. It's written from the stored
-// rows alone and calls none of the code that it judges, so that one slip can't change both.
+// What a slot's risk should be and when it has room, for the claims in overbooking.stet. It's
+// written from the stored rows, apart from the code that it judges, so that one slip can't change
+// both. The two share only `tally_key` and `lead_of`, which have claims of their own.
 part of overbooking
 
 spec fn history(state: State, category: Category) -> Tally {
@@ -30,4 +31,25 @@ spec fn turnout_ahead(state: State, category: Category) -> Chance {
 // The chance that each of a slot's visitors comes, while they may still reconfirm.
 spec fn turnouts_ahead(state: State, slot_id: Str) -> [Chance] {
   state.stored_bookings(slot_id).map(booking => turnout_ahead(state, booking.category))
+}
+
+spec fn is_upcoming(slot: Slot, now: Moment) -> Bool {
+  now < slot.starts and slot.prediction is none
+}
+
+spec fn is_acceptable(state: State, turnouts: [Chance], slot: Slot) -> Bool {
+  risk.rounded(turnouts, slot.guides + 1) <= state.policy.max_risk.units
+}
+
+spec fn category_if_booked(slot: Slot, now: Moment) -> Category {
+  Category { lead: turnout.lead_of(slot.starts - now), reconfirmed: false }
+}
+
+// Whether the slot should take one more booking.
+spec fn has_room(state: State, slot_id: Str, slot: Slot, now: Moment) -> Bool {
+  booked = turnouts_ahead(state, slot_id)
+  is_upcoming(slot, now)
+    and slot.guides > 0
+    and state.bookings.count_in(:under(slot_id)) < 500
+    and is_acceptable(state, booked + [turnout_ahead(state, category_if_booked(slot, now))], slot)
 }

@@ -2,7 +2,7 @@
 part of risk
 
 // The chance that `count` or more visitors arrive, in billionths, rounded up after each visitor.
-spec fn rounded(chances: [Chance], count: Int) -> Int {
+pub spec fn rounded(chances: [Chance], count: Int) -> Int {
   claim 0 <= result <= one
 
   if count <= 0 { return one }
@@ -117,5 +117,36 @@ proof fn enough_always_come(chances: [Chance], count: Int) {
     others = chances[..chances.size - 1]
     enough_always_come(others, count - 1)
     if chances[chances.size - 1] != 1 { enough_always_come(others, count) }
+  }
+}
+
+// So a slot that's over the limit has no room.
+pub proof fn another_visitor_never_lowers_it(chances: [Chance], extra: Chance, count: Int) {
+  claim rounded(chances + [extra], count) >= rounded(chances, count)
+
+  fewer_is_likelier(chances, count)
+  blending_keeps_order(
+    extra.units,
+    rounded(chances, count),
+    rounded(chances, count),
+    rounded(chances, count - 1),
+    rounded(chances, count),
+  )
+}
+
+proof fn fewer_is_likelier(chances: [Chance], count: Int) {
+  claim rounded(chances, count - 1) >= rounded(chances, count)
+
+  if count > 1 and chances.size > 0 {
+    others = chances[..chances.size - 1]
+    fewer_is_likelier(others, count - 1)
+    fewer_is_likelier(others, count)
+    blending_keeps_order(
+      chances[chances.size - 1].units,
+      rounded(others, count - 1),
+      rounded(others, count),
+      rounded(others, count - 2),
+      rounded(others, count - 1),
+    )
   }
 }

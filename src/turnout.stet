@@ -5,6 +5,8 @@ import ./risk { Chance, Fraction }
 pub type Lead = under_a_day | under_three_days | under_a_week | a_week_or_more
 
 pub fn lead_of(notice: Duration) -> Lead {
+  claim Int(result) == [1, 3, 7].count(days => notice >= 24h * days)
+
   if notice < 24h {
     :under_a_day
   } else if notice < 72h {
