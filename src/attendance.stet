@@ -17,6 +17,16 @@ pub fn add_routes(edit router: http.Router<Text>) {
 
 // Recording a booking again replaces what was recorded before, in the figures too.
 pub fn record(edit state: State, slot_id: Str, id: Str, attended: Bool, now: Moment) -> Booking {
+  spec earlier_booking = (old state).bookings.row((slot_id, id))
+  spec has_begun = (old state).slots.row(slot_id) is some(tour)
+    and (now >= tour.starts or tour.prediction is not none)
+  claim succeeds == (earlier_booking is not none and has_begun)
+  claim if succeeds and earlier_booking is some(was) {
+    result == Booking { ..was, attended }
+      and state.bookings.row((slot_id, id)) == result
+      and state.bookings.differs_only_at(old state.bookings, (slot_id, id))
+  }
+
   var booking = error.found(state.bookings.get((slot_id, id)))
   slot = state.slots.get(slot_id) else panic("a slot that has bookings isn't removed")
   if not slot.has_begun(now) {

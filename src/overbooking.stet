@@ -80,13 +80,22 @@ pub proof fn overbooking_needs_history(state: State, slot_id: Str, slot: Slot) {
 // Returns the prediction for a tour that has begun. Nobody can reconfirm any more, so each visitor
 // has their own category's turnout.
 pub fn prediction(state: State, slot_id: Str, slot: Slot) -> Prediction {
+  claim if slot.prediction is some(earlier) { result == earlier }
+  claim if slot.prediction is none {
+    risk.is_risk_of(result.risk, turnouts_at_tour(state, slot_id), slot.guides)
+      and result.max_risk == state.policy.max_risk
+      and every booking in state.stored_bookings(slot_id) {
+        result.turnout.get(booking.category) == turnout_at_tour(state, booking.category)
+      }
+  }
+
   if slot.prediction is some(saved) { return saved }
   categories = state.bookings_in(slot_id).map(booking => booking.category)
+  chances = categories.map(category => chance_at_tour(state, category))
+  prove identical(chances, turnouts_at_tour(state, slot_id))
+  proof risk.is_exact_but_for_rounding_up(chances, slot.guides)
   Prediction {
-    risk: risk.of_too_many(
-      categories.map(category => chance_at_tour(state, category)),
-      slot.guides,
-    ),
+    risk: risk.of_too_many(chances, slot.guides),
     max_risk: state.policy.max_risk,
     turnout: Map.of(categories, category => (category, chance_at_tour(state, category))),
   }

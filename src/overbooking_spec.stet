@@ -33,6 +33,11 @@ spec fn turnouts_ahead(state: State, slot_id: Str) -> [Chance] {
   state.stored_bookings(slot_id).map(booking => turnout_ahead(state, booking.category))
 }
 
+// The same, once they can't.
+spec fn turnouts_at_tour(state: State, slot_id: Str) -> [Chance] {
+  state.stored_bookings(slot_id).map(booking => turnout_at_tour(state, booking.category))
+}
+
 spec fn is_upcoming(slot: Slot, now: Moment) -> Bool {
   now < slot.starts and slot.prediction is none
 }
