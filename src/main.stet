@@ -18,6 +18,11 @@ import ./slots
 import ./state { database, manager_role }
 
 fn add_routes(edit router: http.Router<Text>) {
+  // Only staff see visitors' details, so a new route can't be public by mistake.
+  claim before http.Router.adds(_, route, _) {
+    route.entry is :credential | :staff or route.text is "POST /login" | "GET /healthz"
+  }
+
   accounts.add_routes(edit router)
   policy.add_routes(edit router)
   slots.add_routes(edit router)

@@ -4,6 +4,7 @@ import tasks
 import server/access_test { Customer }
 import server/request_search
 import server/scenarios { Reply, TestClient, anonymous, day, move_clock, power_loss, start }
+import server/two_worlds
 import ./gym {
   add_booking, add_slot, hire, log_in, post_booking, put_attendance, reconfirm, run_tour,
   same_day_figures, with_server,
@@ -103,6 +104,24 @@ fn set_up_staff(name: Str) -> Customer {
 test "strangers see nothing, and staff can't use the manager's routes" {
   set_time_limit(5m)
   access_test.run(with_server, set_up_staff, [:shared("/*")])
+}
+
+test "neither a stranger nor someone who was removed can tell that a visitor has booked" {
+  set_time_limit(120s)
+  two_worlds.run(with_server, worlds => {
+    meg = log_in("meg")
+    sam = hire(meg, "sam")
+    slot = add_slot(meg, day, 1)
+    expect meg.delete("/staff/{meg.get("/staff").text_at("staff.1.id")}").status() == 204
+    outsiders = [anonymous(), sam]
+    booked = worlds.secretly(owner: meg, outsiders: outsiders, () => post_booking(meg, slot))
+    for outsider in outsiders {
+      expect put_attendance(outsider, "{slot}/bookings/{booked.text_at("id")}", true).status()
+        == 401
+    }
+
+    expect anonymous().post("/login", `{"name":"sam","password":"sam password"}`).status() == 401
+  })
 }
 
 // This sends thousands of generated requests, and fails if one breaks a rule in state.stet, causes
