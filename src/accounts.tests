@@ -42,3 +42,11 @@ test "a new password replaces the one that the manager chose" {
     expect anonymous().post("/login", `{"name":"sam","password":"only sam knows"}`).status() == 200
   })
 }
+
+test "signing out ends the session" {
+  with_server(() => {
+    meg = gym.log_in("meg")
+    expect meg.post("/logout", "").status() == 204
+    expect meg.get("/slots").status() == 401
+  })
+}

@@ -6,7 +6,7 @@ import server/request_search
 import server/scenarios { Reply, TestClient, anonymous, day, move_clock, power_loss, start }
 import server/two_worlds
 import ./gym {
-  add_booking, add_slot, hire, log_in, post_booking, put_attendance, reconfirm, run_tour,
+  add_booking, add_slot, hire, log_in, post_booking, post_slot, put_attendance, reconfirm, run_tour,
   same_day_figures, with_server,
 }
 
@@ -104,6 +104,32 @@ fn set_up_staff(name: Str) -> Customer {
 test "strangers see nothing, and staff can't use the manager's routes" {
   set_time_limit(5m)
   access_test.run(with_server, set_up_staff, [:shared("/*")])
+}
+
+// Each of these requests works for the manager, so only the caller's role can be why it's refused.
+test "staff are refused what the manager is allowed" {
+  with_server(() => {
+    meg = log_in("meg")
+    (sam, _) = (hire(meg, "sam"), hire(meg, "kim"))
+    slot = add_slot(meg, day, 1)
+    kim = "/staff/{meg.get("/staff").text_at("staff.2.id")}"
+    expect use_managers_routes(sam, slot, kim) == List.filled(8, 403)
+    expect use_managers_routes(meg, slot, kim) == [200, 201, 200, 204, 200, 200, 201, 204]
+  })
+}
+
+fn use_managers_routes(client: TestClient, slot: Str, person: Str) -> List<Int> {
+  replies = [
+    client.patch("/policy", `{"max_risk":0.5}`),
+    post_slot(client, Clock.now() + 1h, 1),
+    client.patch(slot, `{"guides":9}`),
+    client.delete(slot),
+    client.get("/report"),
+    client.get("/staff"),
+    client.post("/staff", `{"name":"eve","password":"eve password"}`),
+    client.delete(person),
+  ]
+  replies.map(reply => Int(reply.status()))
 }
 
 test "neither a stranger nor someone who was removed can tell that a visitor has booked" {

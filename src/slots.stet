@@ -9,6 +9,9 @@ import ./risk { Chance }
 import ./state { database, Guides, Slot, State }
 
 pub fn add_routes(edit router: http.Router<Text>) {
+  // Whoever can add guides can get round the limit, so only the manager changes a slot.
+  claim before http.Router.adds(_, route, _) { route.entry is :staff or not route.writes }
+
   router.read("GET /slots", list)
   router.write("POST /slots", create)
   router.read("GET /slots/:slot_id", show)
