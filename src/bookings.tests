@@ -1,6 +1,11 @@
+import json
 import tasks
-import server/scenarios { anonymous, day, move_clock }
-import ./gym { add_booking, add_slot, hire, is_refused, log_in, post_booking, with_server }
+import time
+import server/scenarios { anonymous, day, move_clock, power_loss, start }
+import ./gym {
+  add_booking, add_slot, hire, is_refused, log_in, post_booking, put_attendance, reconfirm,
+  with_server,
+}
 
 with scenarios
 
@@ -74,5 +79,64 @@ test "a booking can't be reconfirmed or canceled once its tour has begun" {
     move_clock(1h)
     expect is_refused(meg.patch(booking, `{"reconfirmed":true}`), 409, "tour_begun")
     expect is_refused(meg.delete(booking), 409, "tour_begun")
+  })
+}
+
+test "a slot lists its own bookings in order, and each keeps its details" {
+  with_server(() => {
+    meg = log_in("meg")
+    (slot, other) = (add_slot(meg, 1h, 3), add_slot(meg, 2h, 1))
+    sent = Clock.now()
+    ann = meg.post("{slot}/bookings", `{"name":"Ann","contact":"555 0199"}`)
+    (id, booked_at) = (ann.text_at("id"), ann.text_at("booked_at"))
+    expect time.parse(booked_at) is some(at) and sent - 1ms < at <= Clock.now()
+
+    _ = add_booking(meg, other)
+    canceled = add_booking(meg, slot)
+    expect meg.post("{slot}/bookings", `{"name":"Bo"}`).status() == 201
+    expect meg.delete(canceled).status() == 204
+    expect meg.delete("{other}/bookings/{id}").status() == 404
+    reconfirm(meg, "{slot}/bookings/{id}")
+    move_clock(1h)
+    expect put_attendance(meg, "{slot}/bookings/{id}", false).status() == 200
+
+    listed = meg.get("{slot}/bookings")
+    expected = json.object()
+      .put("id", id)
+      .put("name", "Ann")
+      .put("contact", "555 0199")
+      .put("booked_at", booked_at)
+      .put("lead", "under_a_day")
+      .put("reconfirmed", true)
+      .put("attended", false)
+    expect listed.json_at("bookings.0") == expected.finish()
+    expect listed.int_at("bookings.size") == 2 and listed.text_at("bookings.1.name") == "Bo"
+    expect meg.get("/slots/nowhere/bookings").status() == 404
+  })
+}
+
+test "a name has up to 200 characters, and a contact up to 300" {
+  with_server(() => {
+    meg = log_in("meg")
+    slot = add_slot(meg, 1h, 3)
+    for (name_size, contact_size, status) in [(200, 300, 201), (201, 300, 400), (200, 301, 400)] {
+      body =
+        json.object().put("name", "é".repeat(name_size)).put("contact", "é".repeat(contact_size))
+      expect meg.post("{slot}/bookings", body.finish()).status() == status
+    }
+  })
+}
+
+test "a retry makes no second booking where there's room for one, even after a restart" {
+  with_server(() => {
+    meg = log_in("meg")
+    slot = add_slot(meg, day * 2, 2)
+    with_key = meg.with_header("idempotency-key", "key-1")
+    first = post_booking(with_key, slot)
+    power_loss()
+    start([])
+    move_clock(23h)
+    expect post_booking(with_key, slot).body == first.body
+    expect meg.get(slot).int_at("booked") == 1
   })
 }

@@ -84,6 +84,19 @@ test "the report adds up tours that are under, exactly at and over the limit" {
   })
 }
 
+test "a recorded tour keeps its risk and its place in the report if the clock is set back" {
+  with_server(() => {
+    meg = log_in("meg")
+    expect meg.patch("/policy", `{"min_history":2}`).status() == 200
+    run_overbooked_tour(meg, guides: 1, attendance: [true, false], max_risk: "1")
+    (report, slots) = (meg.get("/report"), meg.get("/slots"))
+    expect report.int_at("tours") == 1 and slots.json_at("slots.0.risk") == "1.000000000"
+
+    move_clock(-30m)
+    expect meg.get("/report").body == report.body and meg.get("/slots").body == slots.body
+  })
+}
+
 // Takes the bookings at any risk, and then sets the limit that the tour is judged by.
 fn run_overbooked_tour(manager: TestClient, guides: Int, attendance: [Bool], max_risk: Str) {
   expect manager.patch("/policy", `{"max_risk":1}`).status() == 200
