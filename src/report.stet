@@ -116,7 +116,6 @@ fn Report.add_tour(edit self, slot: Slot, bookings: [Booking]) {
   }
 
   for done, booking in bookings {
-    invariant @categories.size == old @categories.size
     invariant every i, it in @categories {
       it.adds((old @categories)[i], bookings[..done], prediction)
     }

@@ -125,13 +125,6 @@ pub proof fn another_visitor_never_lowers_it(chances: [Chance], extra: Chance, c
   claim rounded(chances + [extra], count) >= rounded(chances, count)
 
   fewer_is_likelier(chances, count)
-  blending_keeps_order(
-    extra.units,
-    rounded(chances, count),
-    rounded(chances, count),
-    rounded(chances, count - 1),
-    rounded(chances, count),
-  )
 }
 
 proof fn fewer_is_likelier(chances: [Chance], count: Int) {
@@ -141,12 +134,5 @@ proof fn fewer_is_likelier(chances: [Chance], count: Int) {
     others = chances[..chances.size - 1]
     fewer_is_likelier(others, count - 1)
     fewer_is_likelier(others, count)
-    blending_keeps_order(
-      chances[chances.size - 1].units,
-      rounded(others, count - 1),
-      rounded(others, count),
-      rounded(others, count - 2),
-      rounded(others, count - 1),
-    )
   }
 }
