@@ -28,7 +28,8 @@
    that attendance.
 6. Only the manager sets the limit, and only staff see visitors' details.
 7. A booking that was accepted is never lost, and a retry with its key doesn't make a second one.
-8. Once a tour has begun, no booking is added to it, removed or moved to another category.
+8. Once a tour has begun, its time and guides don't change, and no booking is added to it, removed
+   or moved to another category.
 9. A booking's lead is how far ahead it was made, and never changes.
 
 ## Other rules

@@ -178,6 +178,17 @@ pub State is saved_state.Stored {
     )
     proved require kept_begun_is_settled
 
+    // A later start would reopen the tour, and other guides would change whether it overflowed.
+    begun_is_fixed = slots.all_changes(before.slots, (_, old_slot, new_slot) => {
+      (some(earlier), some(slot)) = (old_slot, new_slot) else return true
+      not earlier.has_begun(tx.now)
+        or (slot.starts, slot.guides) == (earlier.starts, earlier.guides)
+    })
+
+    kept_begun_is_fixed =
+      tx.keeps_rule("a tour that has begun keeps its time and guides", begun_is_fixed)
+    proved require kept_begun_is_fixed
+
     lead_is_fixed = bookings.all_changes(
       before.bookings,
       ((slot_id, _), old_booking, new_booking) => {
