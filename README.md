@@ -66,31 +66,66 @@ it sets `predicted_arrivals` beside `actual_arrivals`. It also counts `unattende
 
 ## What's proved, and what isn't
 
-Proved, taking the store library's word for what it saves:
+The proofs take the server library's word for what it saves and for who is calling. They're about
+calls that return, and don't rule out a panic, which fails its request and saves nothing.
 
-- No route saves a booking that leaves its slot's calculated risk above the limit. Each booking is
+### Proved for every route
+
+These are the rules in src/state.stet, and each is also checked before a change is saved. They're
+about changes, so they say nothing of data that was saved some other way.
+
+- No booking is saved that leaves its slot's calculated risk above the limit. Each booking is
   checked against the limit as it's made, and the proof is that nothing gets round that check.
-- Given each visitor's chance of coming, the calculated risk is never below the exact chance that
-  too many arrive, and is at most a billionth per visitor above it.
+- A booking's lead is how far ahead it was made, and never changes.
+- Every change moves each category's figures by exactly the appointments that it records or
+  corrects. A completed appointment is never deleted, cleared or moved to another category. So each
+  counts once.
+- A tour that has begun keeps its time, its guides, its bookings and their categories. Until its
+  first attendance is recorded, that goes by the machine's clock.
+- A slot that has bookings isn't removed.
+- A tour that has any attendance has a saved prediction. It's made once the tour has begun, from the
+  figures before that attendance, and is never changed or removed.
+- Only the manager changes the policy.
+
+### Proved of the calculations
+
 - A category with too little history has a turnout of 100%. Overbooking a slot with only such
   visitors has a risk of 100%, so no lower limit allows it.
 - With enough history, a category's turnout is the share who came, rounded up, and counting at least
-  one. Before a tour, no booking is given less than its category's turnout.
-- Every change moves each category's figures by exactly the appointments that it records or
-  corrects, so each completed appointment counts once.
-- A tour that has any attendance has a saved prediction, which no route changes or removes.
+  one. Before a tour, a booking that isn't reconfirmed gets the higher of that and the turnout of
+  everyone who booked as far ahead.
+- A slot's risk is that of its own bookings, each counted once at those turnouts, and its own
+  guides. It's never below the exact chance that too many arrive, and is at most a billionth per
+  visitor above it.
+- A prediction has such a risk too, with each visitor at their own category's turnout. It holds
+  those turnouts and the limit that applied.
+- A slot is `open`, and accepts a booking, exactly when it hasn't begun, has a guide and under 500
+  bookings, and would still be within the limit. For the booking, that supposes that its id sorts
+  after the slot's others, as the library says that new ids do. The other statuses are proved too.
+- A new booking holds the visitor that it was given, and isn't reconfirmed. Attendance is accepted
+  exactly when the booking exists and its tour has begun, and is recorded as given. Neither changes
+  another booking.
+- Adding a tour to the report moves each total, and each category's row, by that tour's own amount.
+  One that's only partly recorded is just counted as waiting.
 
-The first and the last two are also checked before each change is saved. That only the manager
-changes the policy is checked then too, but isn't proved.
+These proofs stop at the functions that the handlers call. That a handler passes on what was sent,
+and replies with what it got, is only tested.
 
-Only tested:
+### Proved of the routes
 
-- That a booking gets the right category, that a slot's risk uses the right chances and guides, that
-  a booking within the limit is accepted, and that `status` agrees. These are compared with a plain
-  model.
+- Every route but `POST /login` and `GET /healthz` needs a sign-in.
+- The routes that add, change and remove slots are the manager's alone.
+
+### Only tested
+
+- What the replies show. A plain model is compared with the slots, the figures and the report, over
+  runs of random requests.
+- That the report starts from zero, and adds each tour that has begun in its period once.
+- That reconfirming, canceling and the manager's changes are accepted and saved as sent, and which
+  refusal a request gets.
 - That over a simulated thousand full tours, fewer overflow than the limit allows.
-- That attendance is saved as it was sent, what a prediction holds, and the report's sums.
-- Who may use each route.
+- That only the manager sees the report and manages the staff.
+- That no reply to a stranger, or to someone who was removed, depends on a visitor's booking.
 - That nothing accepted is lost or doubled by a crash, a retry or staff acting at the same time.
 
 Nothing can check that visitors really come independently, or behave as earlier ones did. The
