@@ -26,6 +26,21 @@ test "one time in two time zones is one slot" {
   })
 }
 
+test "a slot can't start later than RFC 3339 can say in UTC" {
+  with_server(() => {
+    meg = log_in("meg")
+    for starts in [
+      "9999-12-31T23:59:59-23:00", "9999-12-31T23:59:00-00:01", "+010000-01-01T00:00:00Z",
+    ] {
+      refused = meg.post("/slots", "\{\"starts\":\"{starts}\",\"guides\":1}")
+      expect refused.status() == 400 and refused.text_at("field") == "starts"
+    }
+
+    latest = meg.post("/slots", `{"starts":"9999-12-31T23:59:59.999999Z","guides":1}`)
+    expect latest.text_at("starts") == "9999-12-31T23:59:59.999999Z"
+  })
+}
+
 test "a slot closes when it's full, and follows its number of guides" {
   with_server(() => {
     meg = log_in("meg")
