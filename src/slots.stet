@@ -1,6 +1,7 @@
 // The schedule of tours, and which of them are open.
 import error
 import json { Json }
+import time
 import server/http { Created, Reply, Request, Response }
 import server/verbs { Verbs }
 import ./accounts { Employee, Manager }
@@ -77,16 +78,17 @@ fn show(_: Employee, request: Request, slot_id: Str) -> SlotView {
   database.read(request, state => view(state, slot_id, error.found(state.slots.get(slot_id)), now))
 }
 
-data NewSlot is Json { starts: Moment, guides: Guides }
+// A Moment would also take years after 9999, which RFC 3339 can't write.
+data NewSlot is Json { starts: time.Timestamp, guides: Guides }
 
 fn create(manager: Manager, request: Request, new: NewSlot) -> Response {
   database.write(request, manager, (state, tx) => {
-    if new.starts <= tx.now {
+    slot = Slot { starts: new.starts.moment(), guides: new.guides }
+    if slot.starts <= tx.now {
       fail error.bad_request("A slot has to start in the future.", code: "in_the_past")
     }
 
     id = tx.new_id()
-    slot = Slot { starts: new.starts, guides: new.guides }
     if state.slots.has_conflict(id, slot) {
       fail error.conflict("Another slot starts at that time.", code: "time_taken")
     }
