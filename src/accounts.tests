@@ -1,4 +1,4 @@
-import server/scenarios { anonymous }
+import server/scenarios { anonymous, start }
 import ./gym { hire, is_refused, with_server }
 
 with scenarios
@@ -28,6 +28,18 @@ test "someone who is removed is signed out, and the manager can't be removed" {
     expect meg.delete("/staff/{listed.text_at("staff.0.id")}").status() == 403
     expect meg.delete("/staff/{listed.text_at("staff.1.id")}").status() == 204
     expect sam.post("/logout", "").status() == 401
+  })
+}
+
+test "a new manager can remove the one before" {
+  with_server(() => {
+    meg = gym.log_in("meg")
+    start(["MANAGER_NAME=max", "MANAGER_PASSWORD=max password"])
+    successor = gym.log_in("max")
+    expect successor.delete("/staff/{successor.get("/staff").text_at("staff.0.id")}").status()
+      == 204
+    expect meg.patch("/policy", `{"max_risk":1}`).status() == 401
+    expect successor.patch("/policy", `{"max_risk":0.1}`).status() == 200
   })
 }
 
