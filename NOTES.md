@@ -50,5 +50,5 @@
   on the tour counts as begun, even if the clock is set back.
 - The report covers tours that had bookings and are fully recorded. It only counts the others that
   have begun with bookings, as `tours_awaiting_attendance`.
-- A manager can't be removed. Starting the server with a new `MANAGER_NAME` and `MANAGER_PASSWORD`
-  adds another. Staff who forget their password are removed and added again.
+- Each `MANAGER_NAME` is used once, so a restart doesn't reset a manager's password, bring one back
+  or promote staff. Staff who forget their password are removed and added again.

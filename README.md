@@ -28,6 +28,10 @@ The first start creates the manager's account. In another shell:
     api /slots/$slot/bookings --json '{"name":"Bo"}'    # too_risky, since there's no history yet
     api /slots
 
+To replace a manager who has left or lost their password, start it with a new `MANAGER_NAME` and
+`MANAGER_PASSWORD`. A manager can remove those who came before them, by `DELETE /staff/:id`, and
+until then both are managers.
+
 ## Routes
 
 | Route | Who | What it does |
@@ -124,7 +128,7 @@ and replies with what it got, is only tested.
 - That reconfirming, canceling and the manager's changes are accepted and saved as sent, and which
   refusal a request gets.
 - That over a simulated thousand full tours, fewer overflow than the limit allows.
-- That only the manager sees the report and manages the staff.
+- That only the manager sees the report and manages the staff, and who can remove whom.
 - That no reply to a stranger, or to someone who was removed, depends on a visitor's booking.
 - That nothing accepted is lost or doubled by a crash, a retry or staff acting at the same time.
 

@@ -13,6 +13,14 @@ pub type Employee = SignedIn<Text>
 // The library's name for a caller with a higher role is `Staff`. At the gym, that's the manager.
 pub type Manager = http.Staff<Text>
 
+// Adds the manager that the settings name, unless that name has been used. They outrank everyone,
+// so they can remove a manager who has left, who can't remove them.
+pub fn add_manager_from_settings() {
+  highest = database.members().list().items.map(member => member.role).max() else 0
+  role = max(highest + 1, manager_role)
+  members.add_admin_from_env("MANAGER_NAME", "MANAGER_PASSWORD", database, role)
+}
+
 pub fn add_routes(edit router: http.Router<Text>) {
   router.write("POST /logout", log_out)
   router.read("GET /staff", list_staff)

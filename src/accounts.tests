@@ -21,7 +21,7 @@ test "only the manager adds and lists staff" {
   })
 }
 
-test "someone who is removed is signed out, and the manager can't be removed" {
+test "someone who is removed is signed out, and the manager can't remove themselves" {
   with_server(() => {
     meg = gym.log_in("meg")
     sam = hire(meg, "sam")

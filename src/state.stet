@@ -7,6 +7,7 @@ import ./overbooking
 import ./risk { Chance }
 import ./turnout { Category, MinHistory, Tally }
 
+// Staff have role 0, and anyone with this role or a higher one is a manager.
 pub const manager_role = 1
 
 // The manager's choices. Nothing is overbooked until they've said what risk they accept.
