@@ -26,7 +26,8 @@
    corrected, but it's never deleted, cleared or moved to another category.
 5. A tour's prediction isn't changed once any of its attendance is known, and is never made from
    that attendance.
-6. Only the manager sets the limit, and only staff see visitors' details.
+6. Only the manager sets the limit and the slots' times and guides, and only staff see visitors'
+   details.
 7. A booking that was accepted is never lost, and a retry with its key doesn't make a second one.
 8. Once a tour has begun, its time and guides don't change, and no booking is added to it, removed
    or moved to another category.

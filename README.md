@@ -89,7 +89,7 @@ about changes, so they say nothing of data that was saved some other way.
 - A slot that has bookings isn't removed.
 - A tour that has any attendance has a saved prediction. It's made once the tour has begun, from the
   figures before that attendance, and is never changed or removed.
-- Only the manager changes the policy.
+- Only the manager changes the policy, adds or removes a slot, or changes its time or guides.
 
 ### Proved of the calculations
 

@@ -117,6 +117,16 @@ pub State is saved_state.Stored {
       tx.keeps_rule("only the manager changes the policy", policy_is_managers)
     proved require kept_policy_is_managers
 
+    // Whoever can add guides can get round the limit. Staff only give a slot its prediction.
+    schedule_is_managers = slots.all_changes(before.slots, (_, old_slot, slot) => {
+      tx.role >= manager_role
+        or (slot?.starts == old_slot?.starts and slot?.guides == old_slot?.guides)
+    })
+
+    kept_schedule_is_managers =
+      tx.keeps_rule("only the manager changes the schedule", schedule_is_managers)
+    proved require kept_schedule_is_managers
+
     within_limit = bookings.all_changes(before.bookings, ((slot_id, _), old_booking, _) => {
       old_booking is not none
         or (slots.get(slot_id) is some(slot)

@@ -40,6 +40,20 @@ fn gym() -> State {
   state
 }
 
+test "only the manager adds, removes, moves or staffs a slot" {
+  (role, expected) = each((manager_role, ""), (0, "only the manager changes the schedule"))
+  slot = Slot { starts: tour_starts, guides: 2 }
+  var before = State {}
+  before.slots.insert("slot", slot)
+
+  later = Slot { ..slot, starts: tour_starts + 1h }
+  expect broken_rule(before, state => state.slots.insert("other", later), role) == expected
+  expect broken_rule(before, state => state.slots.remove("slot"), role) == expected
+  expect broken_rule(before, state => state.slots.put("slot", later), role) == expected
+  expect broken_rule(before, state => state.slots.put("slot", Slot { ..slot, guides: 3 }), role)
+    == expected
+}
+
 test "a new booking leaves its slot within the limit" {
   rule = "a new booking leaves its slot within the limit"
   expect broken_rule(gym(), state => state.bookings.insert(("slot", "b"), booking())) == ""
@@ -58,7 +72,7 @@ test "a booking's lead is how far ahead it was made" {
 }
 
 test "a slot that has bookings isn't removed" {
-  expect broken_rule(gym(), state => state.slots.remove("slot"))
+  expect broken_rule(gym(), state => state.slots.remove("slot"), manager_role)
     == "a slot that has bookings isn't removed"
 }
 
@@ -178,5 +192,5 @@ test "a tour's time and guides can change until the moment it begins" {
   rule = "a tour that has begun keeps its time and guides"
   (now, expected) = each((tour_starts - 1ms, ""), (tour_starts, rule))
   slot = each(Slot { starts: tour_starts + 1h, guides: 2 }, Slot { starts: tour_starts, guides: 3 })
-  expect broken_rule(gym(), state => state.slots.put("slot", slot), now: now) == expected
+  expect broken_rule(gym(), state => state.slots.put("slot", slot), manager_role, now) == expected
 }
