@@ -118,7 +118,8 @@ and replies with what it got, is only tested.
 ### Proved of the routes
 
 - Every route but `POST /login` and `GET /healthz` needs a sign-in.
-- The routes that add, change and remove slots are the manager's alone.
+- Every route is the manager's alone, except those that the table above gives to staff or to anyone.
+  That covers the report, the list of staff and any route that's added later.
 
 ### Only tested
 
@@ -128,7 +129,7 @@ and replies with what it got, is only tested.
 - That reconfirming, canceling and the manager's changes are accepted and saved as sent, and which
   refusal a request gets.
 - That over a simulated thousand full tours, fewer overflow than the limit allows.
-- That only the manager sees the report and manages the staff, and who can remove whom.
+- That the server is set up to tell a manager from staff, and who can remove whom.
 - That no reply to a stranger, or to someone who was removed, depends on a visitor's booking.
 - That nothing accepted is lost or doubled by a crash, a retry or staff acting at the same time.
 

@@ -23,6 +23,16 @@ fn add_routes(edit router: http.Router<Text>) {
     route.entry is :credential | :staff or route.text is "POST /login" | "GET /healthz"
   }
 
+  // A route is the manager's alone unless it's listed here. The library calls the manager `:staff`.
+  claim before http.Router.adds(_, route, _) {
+    route.entry is :staff
+      or route.text is "POST /login" | "GET /healthz" | "POST /logout" | "POST /password"
+      or route.text is "GET /policy" | "GET /figures" | "GET /slots" | "GET /slots/:slot_id"
+      or route.text is "GET /slots/:slot_id/bookings" | "POST /slots/:slot_id/bookings"
+      or route.text is "PATCH /slots/:slot_id/bookings/:id" | "DELETE /slots/:slot_id/bookings/:id"
+      or route.text is "PUT /slots/:slot_id/bookings/:id/attendance"
+  }
+
   accounts.add_routes(edit router)
   policy.add_routes(edit router)
   slots.add_routes(edit router)
