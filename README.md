@@ -58,7 +58,7 @@ until then both are managers.
 
 The manager can use the staff's routes too. Times are RFC 3339. A refusal has a code and a message,
 as in `{"error":"too_risky","message":"…"}`. To retry a booking safely, send it with an
-`Idempotency-Key` header, which is remembered for a day.
+`Idempotency-Key` header, which is remembered for a day, for the account that sent it.
 
 A slot's `status` is `open`, `closed` (the next booking would be refused), `over_limit`,
 `awaiting_attendance` or `completed`.
@@ -66,7 +66,8 @@ A slot's `status` is `open`, `closed` (the next booking would be refused), `over
 The report sets `predicted_overflows`, which is the sum of the tours' risks, beside
 `actual_overflows`, which counts the tours where more came than there were guides. For each category
 it sets `predicted_arrivals` beside `actual_arrivals`. It also counts `unattended_visitors`,
-`idle_guides`, and the `tours_over_limit` that went ahead.
+`idle_guides`, and `tours_over_limit`, whose prediction was above the limit. A tour's prediction and
+its limit are those of the moment when its first attendance was recorded.
 
 ## What's proved, and what isn't
 
@@ -78,9 +79,11 @@ calls that return, and don't rule out a panic, which fails its request and saves
 These are the rules in src/state.stet, and each is also checked before a change is saved. They're
 about changes, so they say nothing of data that was saved some other way.
 
-- No booking is saved that leaves its slot's calculated risk above the limit. Each booking is
-  checked against the limit as it's made, and the proof is that nothing gets round that check.
-- A booking's lead is how far ahead it was made, and never changes.
+- No new booking is saved that leaves its slot's calculated risk above the limit. Each is checked
+  against the limit as it's made, and the proof is that nothing gets round that check. A later
+  change, such as a reconfirmation, can still take the slot over.
+- A booking's lead is how far ahead of its slot it was made, and never changes. No route moves a
+  slot to another time, but no rule forbids that before the tour, and the leads wouldn't follow.
 - Every change moves each category's figures by exactly the appointments that it records or
   corrects. A completed appointment is never deleted, cleared or moved to another category. So each
   counts once.
@@ -102,7 +105,7 @@ about changes, so they say nothing of data that was saved some other way.
   guides. It's never below the exact chance that too many arrive, and is at most a billionth per
   visitor above it.
 - A prediction has such a risk too, with each visitor at their own category's turnout. It holds
-  those turnouts and the limit that applied.
+  those turnouts and the limit at the time it's made, which may be long after the tour began.
 - A slot is `open`, and accepts a booking, exactly when it hasn't begun, has a guide and under 500
   bookings, and would still be within the limit. For the booking, that supposes that its id sorts
   after the slot's others, as the library says that new ids do. The other statuses are proved too.

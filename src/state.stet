@@ -16,7 +16,7 @@ pub data Policy { max_risk: Chance = 0, min_history: MinHistory = 20 }
 // Each guide looks after one visitor.
 pub type Guides = Int where 0 <= it <= 100
 
-// What was expected of a tour, and the limit that applied, before any of its attendance was known.
+// What was expected of a tour, and the limit, just before its first attendance was recorded.
 pub data Prediction { risk: Chance, max_risk: Chance, turnout: Map<Category, Chance> }
 
 // A time at which tours are given. Its prediction is saved when its first attendance is recorded.
