@@ -10,6 +10,11 @@ is the share of its completed appointments to which the visitor came, or 100% un
 if each comes independently. A slot is open while one more booking would keep that at or below
 `max_risk`. NOTES.md has the finer rules and the open questions.
 
+**A short history can understate the true risk.** A turnout is taken as exact once it has
+`min_history` appointments, and the first 20 may by chance have had fewer visitors than usual. Slots
+are then filled past the risk that the manager meant to accept. The remedy is a higher
+`min_history`, which leaves more guides idle until that much history has built up.
+
 ## Running it
 
     stet build
