@@ -23,33 +23,33 @@ fn Visit.row(self) -> Int {
   @lead * 2 + if @reconfirmed { 1 } else { 0 }
 }
 
-const min_history = 3
-
 type Model {
   limit: F64 = 0.0,
+  min_history: Int = 20,
   tours: List<Tour> = [],
   visits: List<Visit> = [],
   overbooked: Int = 0,
+  reopened: Int = 0,
 }
 
 fn lead_at(tour: Tour) -> Int {
   [1, 3, 7].count(days => tour.starts - Clock.now() >= 24h * days)
 }
 
-fn share_who_came(visits: [Visit]) -> F64 {
+fn Model.share_who_came(self, visits: [Visit]) -> F64 {
   completed = visits.count(visit => visit.came is not none)
-  if completed < min_history { return 1.0 }
+  if completed < @min_history { return 1.0 }
   F64(max(visits.count(visit => visit.came == true), 1)) / F64(completed)
 }
 
 fn Model.own_chance(self, visit: Visit) -> F64 {
-  share_who_came(@visits.filter(other => other.row() == visit.row()))
+  @share_who_came(@visits.filter(other => other.row() == visit.row()))
 }
 
 fn Model.chance(self, visit: Visit) -> F64 {
   same_lead = @visits.filter(other => other.lead == visit.lead)
   own = @own_chance(visit)
-  if visit.reconfirmed { own } else { max(own, share_who_came(same_lead)) }
+  if visit.reconfirmed { own } else { max(own, @share_who_came(same_lead)) }
 }
 
 fn more_than(guides: Int, chances: [F64]) -> F64 {
@@ -72,16 +72,46 @@ fn Model.risk(self, tour: Int, newcomers: [Visit] = []) -> F64 {
 }
 
 fn Model.forecast(self, tour: Int) -> Forecast {
-  chances = @visits_to(tour).map(visit => @own_chance(visit))
-  @tours[tour].forecast
-    else Forecast { risk: more_than(@tours[tour].guides, chances), limit: @limit }
+  @tours[tour].forecast else panic("a tour gets its forecast as it begins")
 }
 
-fn Model.is_upcoming(self, tour: Int) -> Bool { Clock.now() < @tours[tour].starts }
+fn Model.is_upcoming(self, tour: Int) -> Bool {
+  Clock.now() < @tours[tour].starts and @visits_to(tour).all(visit => visit.came is none)
+}
+
+// Unlike the server, the model is there as each tour begins, and writes its forecast down then.
+fn Model.pass_time(edit self, duration: Duration) {
+  move_clock(duration)
+  for tour in 0..@tours.size {
+    if @is_upcoming(tour) {
+      if @tours[tour].forecast is not none { @reopened += 1 }
+      @tours[tour].forecast = none
+    } else if @tours[tour].forecast is none {
+      @begin(tour)
+    }
+  }
+}
+
+fn Model.begin(edit self, tour: Int) {
+  for i in 0..@visits.size {
+    if @visits[i].tour == tour { @visits[i].forecast_chance = @own_chance(@visits[i]) }
+  }
+
+  chances = @visits_to(tour).map(visit => visit.forecast_chance)
+  @tours[tour].forecast = Forecast { risk: more_than(@tours[tour].guides, chances), limit: @limit }
+}
 
 fn is_done(reply: Reply, is_allowed: Bool) -> Bool {
   expect if is_allowed { reply.status() is 200 | 201 | 204 } else { reply.status() == 409 }
   is_allowed
+}
+
+fn Model.change_policy(edit self, meg: TestClient, edit rng: random.Rng) {
+  // No share of a few visitors is this close to one of these limits, so floats are enough.
+  @limit = [0.0, 0.1234, 0.3456, 0.5678, 0.8765][rng.below(5)]
+  @min_history = [1, 3, 3, 10][rng.below(4)]
+  body = "\{\"max_risk\":{@limit},\"min_history\":{@min_history}}"
+  expect meg.patch("/policy", body).status() == 200
 }
 
 fn Model.add_tour(edit self, meg: TestClient, hours_ahead: Int, guides: Int) {
@@ -115,16 +145,8 @@ fn Model.reconfirm(edit self, meg: TestClient, at: Int, answer: Bool) {
 }
 
 fn Model.record(edit self, meg: TestClient, at: Int, came: Bool) {
-  tour = @visits[at].tour
-  if not is_done(put_attendance(meg, @visits[at].path, came), not @is_upcoming(tour)) { return }
-  if @tours[tour].forecast is none {
-    @tours[tour].forecast = @forecast(tour)
-    for i in 0..@visits.size {
-      if @visits[i].tour == tour { @visits[i].forecast_chance = @own_chance(@visits[i]) }
-    }
-  }
-
-  @visits[at].came = came
+  reply = put_attendance(meg, @visits[at].path, came)
+  if is_done(reply, not @is_upcoming(@visits[at].tour)) { @visits[at].came = came }
 }
 
 // Random requests seldom record a whole tour, and the report only compares those that are.
@@ -158,7 +180,7 @@ fn Model.expect_same_figures(self, meg: TestClient) {
     alike = @visits.filter(visit => visit.row() == row)
     expect figures.int_at("categories.{row}.attended") == alike.count(visit => visit.came == true)
     expect figures.int_at("categories.{row}.missed") == alike.count(visit => visit.came == false)
-    is_enough = alike.count(visit => visit.came is not none) >= min_history
+    is_enough = alike.count(visit => visit.came is not none) >= @min_history
     expect figures.json_at("categories.{row}.has_enough_history") == "{is_enough}"
 
     sample = Visit { path: "", tour: 0, lead: row / 2, reconfirmed: row % 2 == 1 }
@@ -227,12 +249,8 @@ test "the server agrees with a plain model" with scenarios {
   var rng = random.new(each(1, 2, 3, 4)), model = Model {}
   with_server(() => {
     meg = log_in("meg")
-    expect meg.patch("/policy", json.object().put("min_history", min_history).finish()).status()
-      == 200
     for _ in 0..32 {
-      // No share of a few visitors is this close to one of these limits, so floats are enough.
-      model.limit = [0.0, 0.1234, 0.3456, 0.5678, 0.8765][rng.below(5)]
-      expect meg.patch("/policy", "\{\"max_risk\":{model.limit}}").status() == 200
+      model.change_policy(meg, edit rng)
       model.add_tour(meg, [2, 2, 30, 30, 80, 170][rng.below(6)], rng.below(6))
       for _ in 0..8 {
         model.book(meg, max(model.tours.size - 1 - rng.below(3) * rng.below(3), 0))
@@ -251,7 +269,17 @@ test "the server agrees with a plain model" with scenarios {
       }
 
       model.expect_same(meg, edit rng)
-      move_clock(20h)
+
+      // Sometimes the clock runs days ahead, and the policy changes before and after it's put
+      // right.
+      if rng.below(4) == 0 {
+        for jump in [100h, -90h] {
+          model.pass_time(jump)
+          model.change_policy(meg, edit rng)
+        }
+      }
+
+      model.pass_time(20h)
     }
 
     // A report of zeros would agree with a wrong sum.
@@ -260,5 +288,5 @@ test "the server agrees with a plain model" with scenarios {
     expect report.int_at("unattended_visitors") > report.int_at("actual_overflows")
   })
 
-  expect model.overbooked > 0  // Otherwise the run would show very little.
+  expect model.overbooked > 0 and model.reopened > 0  // Otherwise the run would show very little.
 }
