@@ -2,11 +2,7 @@
 
 ## Open questions
 
-- **Should a tour's prediction be fixed when it starts?** Today it's fixed when its first attendance
-  is recorded, so whatever changes in between is in it. A tour that began with a risk of 25%, within
-  the limit, is reported as 100% and over the limit if `min_history` is raised before it's recorded.
-  The alternative is to save every begun tour's prediction before the figures or the policy change.
-  But a saved prediction is final, so a clock that ran ahead could then close future tours for good.
+None.
 
 ## Rules that must always hold
 
@@ -16,8 +12,8 @@
 3. A category with too little history is assumed always to show up.
 4. Each completed appointment counts exactly once in the attendance figures. Its attendance can be
    corrected, but it's never deleted, cleared or moved to another category.
-5. A tour's prediction isn't changed once any of its attendance is known, and is never made from
-   that attendance.
+5. Nothing that happens after a tour begins changes what was predicted for it, or the limit that
+   it's judged by. So it's never predicted from its own attendance.
 6. Only the manager sets the limit and the slots' times and guides, and only staff see visitors'
    details.
 7. A booking that was accepted is never lost, and a retry with its key, from the same account
@@ -25,6 +21,7 @@
 8. Once a tour has begun, its time and guides don't change, and no booking is added to it, removed
    or moved to another category.
 9. A booking's lead is how far ahead it was made, and never changes.
+10. A clock that was wrong never leaves a future tour with no attendance closed, once it's put right.
 
 ## Other rules
 
@@ -52,9 +49,10 @@
   moment.
 - A slot with no guides takes no bookings at any limit. No slot takes more than 500.
 - A `cursor` that the server didn't give gets the first page of slots.
-- A tour's prediction is saved when its first attendance is recorded, from the figures and the
-  policy as they are just before that. Each visitor then has their own category's turnout. From then
-  on the tour counts as begun, even if the clock is set back.
+- Changes are timed to the millisecond, so one in the same millisecond as a tour's start isn't in its
+  prediction. Their time stands still while the clock makes up a step back of a minute or less.
+- In data from an earlier release, saved predictions stay. A tour there that has begun and has no
+  attendance takes that data's figures and policy.
 - The report covers tours that had bookings and are fully recorded. It only counts the others that
   have begun with bookings, as `tours_awaiting_attendance`.
 - Each `MANAGER_NAME` is used once, so a restart doesn't reset a manager's password, bring one back

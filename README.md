@@ -71,8 +71,24 @@ A slot's `status` is `open`, `closed` (the next booking would be refused), `over
 The report sets `predicted_overflows`, which is the sum of the tours' risks, beside
 `actual_overflows`, which counts the tours where more came than there were guides. For each category
 it sets `predicted_arrivals` beside `actual_arrivals`. It also counts `unattended_visitors`,
-`idle_guides`, and `tours_over_limit`, whose prediction was above the limit. A tour's prediction and
-its limit are those of the moment when its first attendance was recorded.
+`idle_guides`, and `tours_over_limit`, whose prediction was above the limit.
+
+## What a tour is judged by
+
+A tour's prediction is its risk, its turnouts and its limit. It comes from the figures and the
+policy as they stood just before its `starts`, with each visitor at their own category's turnout.
+That holds however late its attendance is recorded, and in whatever order, even if the server was
+stopped when it began. A slot that has begun shows that `risk`. Upcoming slots and `GET /figures`
+follow each change at once.
+
+If the clock is set back to before its start, a tour with no attendance is upcoming again, and is
+later predicted for the bookings and guides that it really begins with. A tour with any attendance
+stays begun, and keeps its prediction.
+
+**If the clock passes a tour's start more than once,** the tour takes the figures and the policy as
+they were left by the last change that was saved while the clock showed a time before that start.
+Any change to the policy, a slot, a booking or attendance counts. So after putting a fast clock
+right, save one, and upcoming tours will also take whatever was changed while it was fast.
 
 ## What's proved, and what isn't
 
@@ -110,7 +126,7 @@ about changes, so they say nothing of data that was saved some other way.
   guides. It's never below the exact chance that too many arrive, and is at most a billionth per
   visitor above it.
 - A prediction has such a risk too, with each visitor at their own category's turnout. It holds
-  those turnouts and the limit at the time it's made, which may be long after the tour began.
+  those turnouts and the limit.
 - A slot is `open`, and accepts a booking, exactly when it hasn't begun, has a guide and under 500
   bookings, and would still be within the limit. For the booking, that supposes that its id sorts
   after the slot's others, as the library says that new ids do. The other statuses are proved too.
@@ -133,6 +149,7 @@ and replies with what it got, is only tested.
 
 - What the replies show. A plain model is compared with the slots, the figures and the report, over
   runs of random requests.
+- That a tour is predicted from the figures and the policy that it began with.
 - That the report starts from zero, and adds each tour that has begun in its period once.
 - That reconfirming, canceling and the manager's changes are accepted and saved as sent, and which
   refusal a request gets.

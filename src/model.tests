@@ -248,8 +248,8 @@ test "the server agrees with a plain model" with scenarios {
   set_time_limit(120s)
   var rng = random.new(each(1, 2, 3, 4)), model = Model {}
   with_server(() => {
-    meg = log_in("meg")
-    for _ in 0..32 {
+    for _ in 0..40 {
+      meg = log_in("meg")  // A run lasts longer than a session does.
       model.change_policy(meg, edit rng)
       model.add_tour(meg, [2, 2, 30, 30, 80, 170][rng.below(6)], rng.below(6))
       for _ in 0..8 {
@@ -283,7 +283,7 @@ test "the server agrees with a plain model" with scenarios {
     }
 
     // A report of zeros would agree with a wrong sum.
-    report = meg.get("/report")
+    report = log_in("meg").get("/report")
     expect report.int_at("tours_over_limit") > 0 and report.int_at("idle_guides") > 0
     expect report.int_at("unattended_visitors") > report.int_at("actual_overflows")
   })

@@ -2,8 +2,11 @@
 part overbooking_spec
 
 import error
+import ./basis
 import ./risk { Chance }
-import ./state { Booking, newest_booking_is_last, Prediction, Slot, State, tally_key, Visitor }
+import ./state {
+  Basis, Booking, newest_booking_is_last, Prediction, Slot, State, tally_key, Visitor,
+}
 import ./turnout { Category, Tally }
 
 // A quota on the server's work. Only a limit near 100% or a very low turnout could reach it.
@@ -34,12 +37,20 @@ pub fn chance_ahead(state: State, category: Category) -> Chance {
   turnout.estimate_undecided(state.tally(category), reconfirmed, min_history)
 }
 
-// Returns the chance that a visitor comes to a tour that has begun.
+// Returns the chance that a visitor comes to a tour that begins now.
 pub fn chance_at_tour(state: State, category: Category) -> Chance {
   claim result == turnout_at_tour(state, category)
   claim if has_too_little_history(state, category) { result == 1 }
 
   turnout.estimate(state.tally(category), state.policy.min_history)
+}
+
+// Returns the chance that a visitor comes to a tour that has begun.
+fn chance_on(began_with: Basis, category: Category) -> Chance {
+  claim result == turnout_on(began_with, category)
+
+  tally = began_with.tallies.get(category) else panic("a basis has every category")
+  turnout.estimate(tally, began_with.policy.min_history)
 }
 
 fn chances_ahead(state: State, bookings: [Booking]) -> List<Chance> {
@@ -82,22 +93,24 @@ pub proof fn overbooking_needs_history(state: State, slot_id: Str, slot: Slot) {
 pub fn prediction(state: State, slot_id: Str, slot: Slot) -> Prediction {
   claim if slot.prediction is some(earlier) { result == earlier }
   claim if slot.prediction is none {
-    risk.is_risk_of(result.risk, turnouts_at_tour(state, slot_id), slot.guides)
-      and result.max_risk == state.policy.max_risk
+    known = basis.at(state, slot.starts)
+    risk.is_risk_of(result.risk, turnouts_on(known, state, slot_id), slot.guides)
+      and result.max_risk == known.policy.max_risk
       and every booking in state.stored_bookings(slot_id) {
-        result.turnout.get(booking.category) == turnout_at_tour(state, booking.category)
+        result.turnout.get(booking.category) == turnout_on(known, booking.category)
       }
   }
 
   if slot.prediction is some(saved) { return saved }
+  began_with = basis.at(state, slot.starts)
   categories = state.bookings_in(slot_id).map(booking => booking.category)
-  chances = categories.map(category => chance_at_tour(state, category))
-  prove identical(chances, turnouts_at_tour(state, slot_id))
+  chances = categories.map(category => chance_on(began_with, category))
+  prove identical(chances, turnouts_on(began_with, state, slot_id))
   proof risk.is_exact_but_for_rounding_up(chances, slot.guides)
   Prediction {
     risk: risk.of_too_many(chances, slot.guides),
-    max_risk: state.policy.max_risk,
-    turnout: Map.of(categories, category => (category, chance_at_tour(state, category))),
+    max_risk: began_with.policy.max_risk,
+    turnout: Map.of(categories, category => (category, chance_on(began_with, category))),
   }
 }
 

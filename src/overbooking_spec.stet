@@ -33,9 +33,14 @@ spec fn turnouts_ahead(state: State, slot_id: Str) -> [Chance] {
   state.stored_bookings(slot_id).map(booking => turnout_ahead(state, booking.category))
 }
 
-// The same, once they can't.
-spec fn turnouts_at_tour(state: State, slot_id: Str) -> [Chance] {
-  state.stored_bookings(slot_id).map(booking => turnout_at_tour(state, booking.category))
+spec fn turnout_on(began_with: Basis, category: Category) -> Chance {
+  own = began_with.tallies.get(category) else return 1
+  turnout.share_who_came(own.attended, own.missed, began_with.policy.min_history)
+}
+
+// The chance that each of a slot's visitors comes, once its tour has begun.
+spec fn turnouts_on(began_with: Basis, state: State, slot_id: Str) -> [Chance] {
+  state.stored_bookings(slot_id).map(booking => turnout_on(began_with, booking.category))
 }
 
 spec fn is_upcoming(slot: Slot, now: Moment) -> Bool {

@@ -3,6 +3,7 @@ part state_proofs
 
 import server/saved_state { Tx }
 import server/store
+import ./basis
 import ./overbooking
 import ./risk { Chance }
 import ./turnout { Category, MinHistory, Tally }
@@ -16,7 +17,10 @@ pub data Policy { max_risk: Chance = 0, min_history: MinHistory = 20 }
 // Each guide looks after one visitor.
 pub type Guides = Int where 0 <= it <= 100
 
-// What was expected of a tour, and the limit, just before its first attendance was recorded.
+// What a tour is predicted from: the policy and the figures as they stood just before it began.
+pub data Basis { policy: Policy, tallies: Map<Category, Tally> }
+
+// What was expected of a tour, and the limit, just before it began.
 pub data Prediction { risk: Chance, max_risk: Chance, turnout: Map<Category, Chance> }
 
 // A time at which tours are given. Its prediction is saved when its first attendance is recorded.
@@ -47,6 +51,9 @@ pub type State {
   pub bookings: store.Table<(Text, Text), Booking> = store.Table(),
   // The attendance figures, under `tally_key`.
   pub tallies: store.Table<(Text, Text), Tally> = store.Table(),
+  // A row is the basis of the tours that start after the previous key, up to and including its own.
+  // Tours after the last key have today's policy and figures.
+  pub bases: store.Table<Moment, Basis> = store.Table(),
 }
 
 pub State is store.Tables
@@ -107,10 +114,14 @@ pub const database = saved_state.Database<State>.new()
 pub State is saved_state.Stored {
   keeps_members = true
 
+  fn add_to_change(before: State, edit after: State, edit tx: Tx) {
+    basis.keep(before, edit after, tx.now)
+  }
+
   // If a change breaks one of these, nothing is saved, whichever route made it.
   fn rules(before: State, after: State, edit tx: Tx) {
     // A new table won't compile until it's listed here.
-    State { policy, slots, bookings, tallies } = after
+    State { policy, slots, bookings, tallies, bases: _ } = after
 
     policy_is_managers = policy == before.policy or tx.role >= manager_role
     kept_policy_is_managers =
