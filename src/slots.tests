@@ -1,3 +1,5 @@
+import json
+import time
 import server/scenarios { anonymous, day, move_clock }
 import ./gym { add_booking, add_slot, is_refused, log_in, post_booking, post_slot, with_server }
 
@@ -60,6 +62,20 @@ test "a slot closes when it's full, and follows its number of guides" {
     move_clock(day)
     expect meg.get(slot).text_at("status") == "awaiting_attendance"
     expect is_refused(meg.patch(slot, `{"guides":2}`), 409, "tour_begun")
+  })
+}
+
+test "a slot can't be given a new time along with its guides" {
+  with_server(() => {
+    meg = log_in("meg")
+    slot = add_slot(meg, day * 8, 1)
+    _ = add_booking(meg, slot)
+    starts = meg.get(slot).text_at("starts")
+
+    body = json.object().put("guides", 1).put("starts", time.format(Clock.now() + 1h)).finish()
+    expect meg.patch(slot, body).status() == 400
+    expect meg.get(slot).text_at("starts") == starts
+    expect meg.get("{slot}/bookings").text_at("bookings.0.lead") == "a_week_or_more"
   })
 }
 

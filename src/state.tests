@@ -71,6 +71,12 @@ test "a booking's lead is how far ahead it was made" {
   expect broken_rule(gym(), state => state.bookings.put(("slot", "a"), early)) == rule
 }
 
+test "a slot that has bookings keeps its time" {
+  rule = "a slot that has bookings keeps its time"
+  moved = Slot { starts: tour_starts + each(192h, 1us, -30m), guides: 2 }
+  expect broken_rule(gym(), state => state.slots.put("slot", moved), manager_role) == rule
+}
+
 test "a slot that has bookings isn't removed" {
   expect broken_rule(gym(), state => state.slots.remove("slot"), manager_role)
     == "a slot that has bookings isn't removed"
