@@ -22,6 +22,7 @@ None.
    or moved to another category.
 9. A booking's lead is how far ahead it was made, and never changes.
 10. A clock that was wrong never leaves a future tour with no attendance closed, once it's put right.
+11. A slot that has bookings keeps its time.
 
 ## Other rules
 

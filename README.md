@@ -103,14 +103,13 @@ about changes, so they say nothing of data that was saved some other way.
 - No new booking is saved that leaves its slot's calculated risk above the limit. Each is checked
   against the limit as it's made, and the proof is that nothing gets round that check. A later
   change, such as a reconfirmation, can still take the slot over.
-- A booking's lead is how far ahead of its slot it was made, and never changes. No route moves a
-  slot to another time, but no rule forbids that before the tour, and the leads wouldn't follow.
+- A booking's lead is how far ahead of its slot it was made, and never changes.
 - Every change moves each category's figures by exactly the appointments that it records or
   corrects. A completed appointment is never deleted, cleared or moved to another category. So each
   counts once.
 - A tour that has begun keeps its time, its guides, its bookings and their categories. Until its
   first attendance is recorded, that goes by the machine's clock.
-- A slot that has bookings isn't removed.
+- A slot that has bookings keeps its time, and isn't removed.
 - A tour that has any attendance has a saved prediction. It's made once the tour has begun, from the
   figures before that attendance, and is never changed or removed.
 - Only the manager changes the policy, adds or removes a slot, or changes its time or guides.

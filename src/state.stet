@@ -225,6 +225,15 @@ pub State is saved_state.Stored {
       tx.keeps_rule("a booking's lead is how far ahead it was made", lead_is_fixed)
     proved require kept_lead_is_fixed
 
+    // Otherwise its bookings' leads would no longer be how far ahead of it they were made.
+    booked_stay_put = slots.all_changes(before.slots, (id, old_slot, new_slot) => {
+      (some(earlier), some(slot)) = (old_slot, new_slot) else return true
+      slot.starts == earlier.starts or before.bookings.count_under(id) == 0
+    })
+
+    kept_booked_stay_put = tx.keeps_rule("a slot that has bookings keeps its time", booked_stay_put)
+    proved require kept_booked_stay_put
+
     predicted_first = bookings.all_changes(before.bookings, ((slot_id, _), _, booking) => {
       booking?.attended is none or slots.get(slot_id)?.prediction is not none
     })

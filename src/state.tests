@@ -194,9 +194,11 @@ test "a tour's bookings can change until the moment it begins" {
   expect broken_rule(gym(), state => state.bookings.remove(("slot", "a")), now: now) == expected
 }
 
-test "a tour's time and guides can change until the moment it begins" {
+test "a tour's guides, and an empty one's time, can change until the moment it begins" {
   rule = "a tour that has begun keeps its time and guides"
   (now, expected) = each((tour_starts - 1ms, ""), (tour_starts, rule))
   slot = each(Slot { starts: tour_starts + 1h, guides: 2 }, Slot { starts: tour_starts, guides: 3 })
-  expect broken_rule(gym(), state => state.slots.put("slot", slot), manager_role, now) == expected
+  var before = gym()
+  if slot.starts != tour_starts and now < tour_starts { before.bookings.remove(("slot", "a")) }
+  expect broken_rule(before, state => state.slots.put("slot", slot), manager_role, now) == expected
 }
