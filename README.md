@@ -149,6 +149,7 @@ and replies with what it got, is only tested.
 - What the replies show. A plain model is compared with the slots, the figures and the report, over
   runs of random requests.
 - That a tour is predicted from the figures and the policy that it began with.
+- That `GET /slots` applies all of its filters together.
 - That the report starts from zero, and adds each tour that has begun in its period once.
 - That reconfirming, canceling and the manager's changes are accepted and saved as sent, and which
   refusal a request gets.

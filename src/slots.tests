@@ -109,6 +109,48 @@ test "slots are listed in the order that they start, by time, by status and in p
   })
 }
 
+test "a list of slots applies all of its filters together, on every page" {
+  with_server(() => {
+    meg = log_in("meg")
+    slots = [(10, "open"), (11, "open"), (12, "closed"), (13, "open")]
+    for (hour, status) in slots {
+      body = json.object()
+        .put("starts", tomorrow_at(hour))
+        .put("guides", if status == "open" { 1 } else { 0 })
+      expect meg.post("/slots", body.finish()).text_at("status") == status
+    }
+
+    expect starts_listed(meg, "from={tomorrow_at(11)}&before={tomorrow_at(13)}&status=open")
+      == [tomorrow_at(11)]
+
+    // These hours and "" stand for a filter that's left out.
+    (any_from, any_before) = (0, 24)
+    for from in [any_from, 11, 13] {
+      for before in [any_before, 12, 13] {
+        for status in ["", "open", "closed", "completed"] {
+          var query = "limit=1"
+          if from != any_from { query += "&from={tomorrow_at(from)}" }
+          if before != any_before { query += "&before={tomorrow_at(before)}" }
+          if status != "" { query += "&status={status}" }
+          wanted =
+            slots.filter(slot => from <= slot.0 < before and (status == "" or status == slot.1))
+          expect starts_listed(meg, query) == wanted.map(slot => tomorrow_at(slot.0))
+        }
+      }
+    }
+  })
+}
+
+fn tomorrow_at(hour: Int) -> Text { "2027-03-02T{hour}:00:00.000Z" }
+
+// Follows the list to its last page.
+fn starts_listed(client: scenarios.TestClient, query: Str, cursor: Str = "") -> List<Text> {
+  page = client.get("/slots?{query}&cursor={cursor}")
+  listed = List.filled_by(page.int_at("slots.size"), i => page.text_at("slots.{i}.starts"))
+  if page.json_at("next") == "null" { return listed }
+  listed + starts_listed(client, query, page.text_at("next"))
+}
+
 fn guides_listed(reply: scenarios.Reply) -> List<Int> {
   List.filled_by(reply.int_at("slots.size"), i => reply.int_at("slots.{i}.guides"))
 }
