@@ -125,7 +125,10 @@ about changes, so they say nothing of data that was saved some other way.
   guides. It's never below the exact chance that too many arrive, and is at most a billionth per
   visitor above it.
 - A prediction has such a risk too, with each visitor at their own category's turnout. It holds
-  those turnouts and the limit.
+  those turnouts and the limit, which come from the figures and the policy kept for that tour.
+- The step that keeps those leaves them alone for each tour that has begun by the time of a change,
+  whatever the change does. It gives each later tour the ones that the change leaves. No route edits
+  what's kept.
 - A slot is `open`, and accepts a booking, exactly when it hasn't begun, has a guide and under 500
   bookings, and would still be within the limit. For the booking, that supposes that its id sorts
   after the slot's others, as the library says that new ids do. The other statuses are proved too.
@@ -148,7 +151,8 @@ and replies with what it got, is only tested.
 
 - What the replies show. A plain model is compared with the slots, the figures and the report, over
   runs of random requests.
-- That a tour is predicted from the figures and the policy that it began with.
+- That every change goes through the step that keeps a tour's figures and policy, with the right
+  time, and that they survive a restart. Also that old data opens, with its predictions.
 - That `GET /slots` applies all of its filters together.
 - That the report starts from zero, and adds each tour that has begun in its period once.
 - That reconfirming, canceling and the manager's changes are accepted and saved as sent, and which

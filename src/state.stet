@@ -115,6 +115,8 @@ pub State is saved_state.Stored {
   keeps_members = true
 
   fn add_to_change(before: State, edit after: State, edit tx: Tx) {
+    // No route edits the bases itself.
+    proved require identical(after.bases, before.bases)
     basis.keep(before, edit after, tx.now)
   }
 
