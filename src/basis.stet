@@ -54,8 +54,7 @@ fn drop_after(edit state: State, last: Moment) {
   }
 
   too_late = state.bases.all().after(last).keys()
-  for done, key in too_late {
-    invariant every i in 0..done { state.bases.row(too_late[i]) is none }
+  for key in too_late {
     invariant every other: Moment {
       identical(state.bases.row(other), (old state).bases.row(other))
         or (other > last and state.bases.row(other) is none)
