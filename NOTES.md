@@ -23,6 +23,11 @@ None.
 9. A booking's lead is how far ahead it was made, and never changes.
 10. A clock that was wrong never leaves a future tour with no attendance closed, once it's put right.
 11. A slot that has bookings keeps its time.
+12. A move leaves the visitor with exactly one of the two bookings, even after a refusal, a retry, a
+    crash or two staff moving them at once.
+13. No move takes the slot that receives it over the limit.
+14. A plan works: made in order at that moment, every move that it offers is accepted, and once all
+    those listed have left, the slot's risk is `risk_after`.
 
 ## Other rules
 
@@ -49,7 +54,16 @@ None.
 - A new slot has to start in the future, by the end of 9999 in UTC, and no two start at the same
   moment.
 - A slot with no guides takes no bookings at any limit. No slot takes more than 500.
-- A `cursor` that the server didn't give gets the first page of slots.
+- A `cursor` that the server didn't give gets the first page of slots, or of a search.
+- A search looks for its text as given, spaces included, in the name or in the contact. Accents
+  count, so "emile" doesn't find "Émile", but not whether one was typed as one character or two.
+  Case follows Unicode's default rules, so "STRAUSS" finds "Strauß".
+- A move's old booking counts as canceled. A body with no `to` gets 400 before any other refusal.
+- In a plan, the newest booking is the one that was made last, even if the clock was set back.
+- `guides_needed` counts kept visitors too, and can be below the slot's guides. It's 0 for an empty
+  slot, and at a limit of 1.
+- A plan holds no places. A later change can make one of its moves be refused, and so can time
+  passing, since a move's lead is counted from when it's made.
 - Changes are timed to the millisecond, so one in the same millisecond as a tour's start isn't in its
   prediction. Their time stands still while the clock makes up a step back of a minute or less.
 - In data from an earlier release, saved predictions stay. A tour there that has begun and has no
