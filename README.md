@@ -58,6 +58,7 @@ until then both are managers.
 | `PATCH /slots/:slot/bookings/:id` | staff | Sets `reconfirmed`, until the tour begins |
 | `DELETE /slots/:slot/bookings/:id` | staff | Cancels it, until the tour begins |
 | `PUT /slots/:slot/bookings/:id/attendance` | staff | Records or corrects `attended`, once the tour has begun |
+| `GET /bookings` | staff | Finds upcoming bookings whose name or contact contains `search`, in any case, each with its `slot` and `starts`. Takes `limit` and `cursor`, as for slots |
 | `GET /figures` | staff | Shows each category's attendance and turnout |
 | `GET /report` | manager | Compares predictions with what happened. Takes `from` and `before` |
 

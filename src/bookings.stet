@@ -1,11 +1,12 @@
 // Staff take, reconfirm and cancel bookings for visitors.
 import error
+import format
 import json { Json }
 import server/http { Created, Reply, Request, Response }
 import server/verbs { Verbs }
 import ./accounts { Employee }
 import ./overbooking
-import ./state { Booking, Contact, database, Name, State, Visitor }
+import ./state { Booking, Contact, database, Name, Slot, State, Visitor }
 import ./turnout { Lead }
 
 pub fn add_routes(edit router: http.Router<Text>) {
@@ -37,6 +38,14 @@ pub fn view(id: Str, booking: Booking) -> BookingView {
     reconfirmed: booking.category.reconfirmed,
     attended: booking.attended,
   }
+}
+
+// A booking along with its slot, for a caller who didn't name that in the path.
+pub data PlacedBooking { booking: format.Flat<BookingView>, slot: Text, starts: Moment }
+pub PlacedBooking is Json { writes_null = true }
+
+pub fn placed(slot_id: Str, slot: Slot, id: Str, booking: Booking) -> PlacedBooking {
+  PlacedBooking { booking: format.Flat(view(id, booking)), slot: slot_id, starts: slot.starts }
 }
 
 data BookingList is Json { bookings: List<BookingView> }

@@ -40,6 +40,20 @@ pub fn add_booking(client: TestClient, slot: Str) -> Text {
   "{slot}/bookings/{post_booking(client, slot).text_at("id")}"
 }
 
+// Returns the new booking's path.
+pub fn add_visitor(client: TestClient, slot: Str, name: Str, contact: Str = "") -> Text {
+  body = json.object().put("name", name).put("contact", contact).finish()
+  "{slot}/bookings/{client.post("{slot}/bookings", body).text_at("id")}"
+}
+
+// Returns the id at the end of a slot's or a booking's path.
+pub fn id_of(path: Str) -> Text { path.cut_last('/').1 else panic("a path has a slash") }
+
+// Returns one field of each item of a list.
+pub fn texts_at(reply: Reply, list: Str, field: Str) -> List<Text> {
+  List.filled_by(reply.int_at("{list}.size"), i => reply.text_at("{list}.{i}.{field}"))
+}
+
 pub fn put_attendance(client: TestClient, booking: Str, attended: Bool) -> Reply {
   client.put("{booking}/attendance", json.object().put("attended", attended).finish())
 }

@@ -14,6 +14,7 @@ import ./attendance
 import ./bookings
 import ./policy
 import ./report
+import ./search
 import ./slots
 import ./state { database, manager_role }
 
@@ -31,12 +32,14 @@ fn add_routes(edit router: http.Router<Text>) {
       or route.text is "GET /slots/:slot_id/bookings" | "POST /slots/:slot_id/bookings"
       or route.text is "PATCH /slots/:slot_id/bookings/:id" | "DELETE /slots/:slot_id/bookings/:id"
       or route.text is "PUT /slots/:slot_id/bookings/:id/attendance"
+      or route.text is "GET /bookings"
   }
 
   accounts.add_routes(edit router)
   policy.add_routes(edit router)
   slots.add_routes(edit router)
   bookings.add_routes(edit router)
+  search.add_routes(edit router)
   attendance.add_routes(edit router)
   report.add_routes(edit router)
   router.health("/healthz", () => true)

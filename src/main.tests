@@ -88,6 +88,7 @@ fn set_up_staff(name: Str) -> Customer {
   booked = employee.post("{slot}/bookings", "\{\"name\":\"{name}'s visitor\"}")
   reconfirm(employee, "{slot}/bookings/{booked.text_at("id")}")
   _ = add_slot(meg, 13h, 1)
+  expect employee.get("/bookings?search=visitor").status() == 200
 
   Customer {
     people: [meg, employee],

@@ -47,7 +47,7 @@ fn view(state: State, id: Str, slot: Slot, now: Moment) -> SlotView {
   }
 }
 
-type PageSize = Int where 1 <= it <= 200
+pub type PageSize = Int where 1 <= it <= 200
 
 data Wanted is http.Query {
   from: Moment?,
