@@ -57,13 +57,14 @@ until then both are managers.
 | `POST /slots/:slot/bookings` | staff | Books a visitor, with `name` and an optional `contact` |
 | `PATCH /slots/:slot/bookings/:id` | staff | Sets `reconfirmed`, until the tour begins |
 | `DELETE /slots/:slot/bookings/:id` | staff | Cancels it, until the tour begins |
+| `POST /slots/:slot/bookings/:id/move` | staff | Cancels it and books the visitor in the slot `to`, in one step. Returns the new booking, as a search shows it |
 | `PUT /slots/:slot/bookings/:id/attendance` | staff | Records or corrects `attended`, once the tour has begun |
 | `GET /bookings` | staff | Finds upcoming bookings whose name or contact contains `search`, in any case, each with its `slot` and `starts`. Takes `limit` and `cursor`, as for slots |
 | `GET /figures` | staff | Shows each category's attendance and turnout |
 | `GET /report` | manager | Compares predictions with what happened. Takes `from` and `before` |
 
 The manager can use the staff's routes too. Times are RFC 3339. A refusal has a code and a message,
-as in `{"error":"too_risky","message":"…"}`. To retry a booking safely, send it with an
+as in `{"error":"too_risky","message":"…"}`. To retry a booking or a move safely, send it with an
 `Idempotency-Key` header, which is remembered for a day, for the account that sent it.
 
 A slot's `status` is `open`, `closed` (the next booking would be refused), `over_limit`,

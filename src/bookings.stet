@@ -1,4 +1,4 @@
-// Staff take, reconfirm and cancel bookings for visitors.
+// Staff take, reconfirm, move and cancel bookings for visitors.
 import error
 import format
 import json { Json }
@@ -14,6 +14,7 @@ pub fn add_routes(edit router: http.Router<Text>) {
   router.write("POST /slots/:slot_id/bookings", create)
   router.write("PATCH /slots/:slot_id/bookings/:id", set_reconfirmed)
   router.write("DELETE /slots/:slot_id/bookings/:id", cancel)
+  router.write("POST /slots/:slot_id/bookings/:id/move", move)
 }
 
 pub data BookingView {
@@ -101,5 +102,22 @@ fn cancel(caller: Employee, request: Request, slot_id: Str, id: Str) -> Response
     _ = upcoming_booking(state, slot_id, id, tx.now)
     state.bookings.remove((slot_id, id))
     http.empty(204)
+  })
+}
+
+data Destination is Json { to: Text }
+
+fn move(
+  caller: Employee,
+  request: Request,
+  slot_id: Str,
+  id: Str,
+  wanted: Destination,
+) -> Response {
+  database.write(request, caller, (state, tx) => {
+    new_id = tx.new_id()
+    booking = overbooking.move(edit state, slot_id, id, wanted.to, new_id, tx.now)
+    slot = state.slots.get(wanted.to) else panic("that slot has just taken a booking")
+    Created(placed(wanted.to, slot, new_id, booking)).respond()
   })
 }

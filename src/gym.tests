@@ -54,6 +54,10 @@ pub fn texts_at(reply: Reply, list: Str, field: Str) -> List<Text> {
   List.filled_by(reply.int_at("{list}.size"), i => reply.text_at("{list}.{i}.{field}"))
 }
 
+pub fn post_move(client: TestClient, booking: Str, to_slot: Str) -> Reply {
+  client.post("{booking}/move", json.object().put("to", id_of(to_slot)).finish())
+}
+
 pub fn put_attendance(client: TestClient, booking: Str, attended: Bool) -> Reply {
   client.put("{booking}/attendance", json.object().put("attended", attended).finish())
 }
@@ -70,6 +74,18 @@ pub fn run_tour(manager: TestClient, attendance: [Bool], reconfirmed: Bool = fal
   for i, booking in booked {
     expect put_attendance(manager, booking, attendance[i]).status() == 200
   }
+}
+
+// Gives the scene the manager, and a limit of 0.25. A booking under a day ahead has a turnout of
+// 0.5, or 0.8 once it's reconfirmed, and any other has 1.
+pub fn with_history(scene: fn(TestClient)) {
+  with_server(() => {
+    meg = log_in("meg")
+    expect meg.patch("/policy", `{"max_risk":0.25}`).status() == 200
+    run_tour(meg, List.filled_by(20, i => i < 4))
+    run_tour(meg, List.filled_by(20, i => i < 16), reconfirmed: true)
+    scene(meg)
+  })
 }
 
 pub fn reconfirm(client: TestClient, booking: Str) {

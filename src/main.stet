@@ -32,7 +32,7 @@ fn add_routes(edit router: http.Router<Text>) {
       or route.text is "GET /slots/:slot_id/bookings" | "POST /slots/:slot_id/bookings"
       or route.text is "PATCH /slots/:slot_id/bookings/:id" | "DELETE /slots/:slot_id/bookings/:id"
       or route.text is "PUT /slots/:slot_id/bookings/:id/attendance"
-      or route.text is "GET /bookings"
+      or route.text is "GET /bookings" | "POST /slots/:slot_id/bookings/:id/move"
   }
 
   accounts.add_routes(edit router)

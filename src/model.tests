@@ -4,7 +4,7 @@ import json
 import random
 import time
 import server/scenarios { Reply, TestClient, move_clock }
-import ./gym { log_in, post_booking, post_slot, put_attendance, with_server }
+import ./gym { log_in, post_booking, post_move, post_slot, put_attendance, with_server }
 
 data Forecast { risk: F64, limit: F64 }
 data Tour { path: Text, starts: Moment, guides: Int, forecast: Forecast? = none }
@@ -30,6 +30,7 @@ type Model {
   visits: List<Visit> = [],
   overbooked: Int = 0,
   reopened: Int = 0,
+  moved: Int = 0,
 }
 
 fn lead_at(tour: Tour) -> Int {
@@ -126,16 +127,35 @@ fn Model.set_guides(edit self, meg: TestClient, tour: Int, guides: Int) {
   if is_done(reply, @is_upcoming(tour)) { @tours[tour].guides = guides }
 }
 
+fn Model.newcomer(self, tour: Int) -> Visit {
+  Visit { path: "", tour, lead: lead_at(@tours[tour]) }
+}
+
+fn Model.has_room(self, tour: Int) -> Bool {
+  @is_upcoming(tour) and @tours[tour].guides > 0 and @risk(tour, [@newcomer(tour)]) <= @limit
+}
+
 fn Model.book(edit self, meg: TestClient, tour: Int) {
   path = copy @tours[tour].path
-  visit = Visit { path: "", tour, lead: lead_at(@tours[tour]) }
-  has_room = @is_upcoming(tour) and @tours[tour].guides > 0 and @risk(tour, [visit]) <= @limit
+  (visit, has_room) = (@newcomer(tour), @has_room(tour))
   expect (meg.get(path).text_at("status") == "open") == has_room
 
   reply = post_booking(meg, path)
   if is_done(reply, has_room) {
     @visits.push(Visit { ..visit, path: "{path}/bookings/{reply.text_at("id")}" })
     if @risk(tour) > 0.0 { @overbooked += 1 }
+  }
+}
+
+fn Model.move(edit self, meg: TestClient, at: Int, to: Int) {
+  (from, path, visit) = (@visits[at].tour, copy @tours[to].path, @newcomer(to))
+  reply = post_move(meg, @visits[at].path, path)
+  if to == from {
+    expect reply.status() == 400
+  } else if is_done(reply, @is_upcoming(from) and @has_room(to)) {
+    _ = @visits.remove(at)
+    @visits.push(Visit { ..visit, path: "{path}/bookings/{reply.text_at("id")}" })
+    @moved += 1
   }
 }
 
@@ -262,6 +282,11 @@ test "the server agrees with a plain model" with scenarios {
         if model.visits[at].tour == newest and rng.below(3) == 0 { model.reconfirm(meg, at, true) }
       }
 
+      for _ in 0..min(model.visits.size, 3) {
+        at = max(model.visits.size - 1 - rng.below(10), 0)
+        model.move(meg, at, max(newest - rng.below(4), 0))
+      }
+
       // This mostly takes guides away, since a tour within the limit seldom overflows.
       model.set_guides(meg, max(newest - rng.below(4), 0), rng.below(3))
       for _ in 0..2 {
@@ -288,5 +313,6 @@ test "the server agrees with a plain model" with scenarios {
     expect report.int_at("unattended_visitors") > report.int_at("actual_overflows")
   })
 
-  expect model.overbooked > 0 and model.reopened > 0  // Otherwise the run would show very little.
+  // Otherwise the run would show very little.
+  expect model.overbooked > 0 and model.reopened > 0 and model.moved > 0
 }

@@ -216,3 +216,25 @@ pub fn book(edit state: State, slot_id: Str, id: Str, visitor: Visitor, now: Mom
   if not is_within_limit(state, risk_of(state, slot_id, slot)) { fail Refusal.too_risky.to_error() }
   booking
 }
+
+// Cancels a booking and books its visitor in another slot, or refuses. As with `book`, the caller
+// has to discard the state after a failure.
+pub fn move(
+  edit state: State,
+  slot_id: Str,
+  id: Str,
+  to: Str,
+  new_id: Str,
+  now: Moment,
+) -> Booking {
+  booking = error.found(state.bookings.get((slot_id, id)))
+  _ = error.found(state.slots.get(to))
+  if to == slot_id {
+    fail error.bad_request("That booking is already in that slot.", code: "same_slot")
+  }
+
+  _ = upcoming_slot(state, slot_id, now)
+  if booking.attended is not none { panic("a tour that has attendance has begun") }
+  state.bookings.remove((slot_id, id))
+  book(edit state, to, new_id, booking.visitor, now)
+}

@@ -1,0 +1,160 @@
+// A move leaves the visitor with exactly one of the two bookings.
+import tasks
+import time
+import server/scenarios { TestClient, anonymous, day, move_clock, power_loss, start }
+import ./gym {
+  add_booking, add_slot, add_visitor, hire, id_of, is_refused, log_in, post_move, put_attendance,
+  reconfirm, same_day_figures, texts_at, with_history, with_server,
+}
+
+with scenarios
+
+fn listed(client: TestClient, slot: Str, field: Str) -> List<Text> {
+  texts_at(client.get("{slot}/bookings"), "bookings", field)
+}
+
+test "a move makes a new booking from that moment, which counts once, and a retry repeats it" {
+  with_history(meg => {
+    (a, b) = (add_slot(meg, day * 8, 1), add_slot(meg, 3h, 1))
+    ann = add_visitor(meg, a, "Ann", "555 0100")
+    reconfirm(meg, ann)
+    bo = add_visitor(meg, b, "Bo")
+    figures = meg.get("/figures")
+    sam = hire(meg, "sam")
+    with_key = sam.with_header("idempotency-key", "key-1")
+    expect post_move(anonymous(), ann, b).status() == 401
+
+    move_clock(10m)
+    sent = Clock.now()
+    moved = post_move(with_key, ann, b)
+    expect moved.status() == 201 and moved.text_at("id") != id_of(ann)
+    expect moved.text_at("contact") == "555 0100" and moved.text_at("slot") == id_of(b)
+    expect moved.text_at("lead") == "under_a_day" and moved.json_at("reconfirmed") == "false"
+    expect time.parse(moved.text_at("booked_at")) is some(at) and sent - 1ms < at <= Clock.now()
+    expect sam.get("/bookings?search=ann").json_at("bookings") == "[{moved.body}]"
+    expect sam.get(a).int_at("booked") == 0 and listed(sam, b, "name") == ["Bo", "Ann"]
+    expect sam.get(b).json_at("risk") == "0.250000000" and sam.get(b).text_at("status") == "closed"
+
+    power_loss()
+    start([])
+    retry = post_move(with_key, ann, b)
+    expect retry.status() == 201 and retry.body == moved.body and sam.get(b).int_at("booked") == 2
+    expect post_move(sam, ann, b).status() == 404
+
+    move_clock(3h)
+    for booking in [bo, "{b}/bookings/{moved.text_at("id")}"] {
+      expect put_attendance(sam, booking, true).status() == 200
+    }
+
+    expect same_day_figures(sam) == (6, 16)
+    later = sam.get("/figures")
+    for row in 1..8 {
+      expect later.json_at("categories.{row}") == figures.json_at("categories.{row}")
+    }
+  })
+}
+
+test "a move is refused for the first reason that applies, and that changes nothing" {
+  with_history(meg => {
+    (a, b, c) = (add_slot(meg, 2h, 1), add_slot(meg, 3h, 1), add_slot(meg, 4h, 0))
+    (d, e, f) = (add_slot(meg, day * 8, 1), add_slot(meg, 1h, 1), add_slot(meg, 5h, 1))
+    ann = add_visitor(meg, a, "Ann")
+    reconfirm(meg, ann)
+    for slot in [b, b, d] { _ = add_booking(meg, slot) }
+    (before, ann_before) = (meg.get("/bookings?search=vic").body, meg.get("{a}/bookings").body)
+
+    for slot in [b, d] {
+      expect is_refused(post_move(meg, ann, slot), 409, "too_risky")
+    }
+
+    expect is_refused(post_move(meg, ann, c), 409, "no_guides")
+    expect is_refused(post_move(meg, ann, a), 400, "same_slot")
+    for unknown in ["nowhere", "", "x".repeat(50_000)] {
+      expect post_move(meg, ann, "/slots/{unknown}").status() == 404
+    }
+
+    expect post_move(meg, "{a}/bookings/nobody", a).status() == 404
+    expect post_move(meg, "{b}/bookings/{id_of(ann)}", f).status() == 404
+    expect post_move(meg, "/slots/nowhere/bookings/{id_of(ann)}", f).status() == 404
+    expect meg.post("{a}/bookings/nobody/move", `{}`).status() == 400
+
+    move_clock(1h)
+    expect is_refused(post_move(meg, ann, e), 409, "tour_begun")
+    move_clock(1h)
+    for slot in [f, b, c] {
+      expect is_refused(post_move(meg, ann, slot), 409, "tour_begun")
+    }
+
+    expect is_refused(post_move(meg, ann, a), 400, "same_slot")
+    expect post_move(meg, ann, "/slots/nowhere").status() == 404
+
+    expect meg.get("{a}/bookings").body == ann_before
+    expect meg.get("/bookings?search=vic").body == before
+    expect [c, e, f].all(slot => meg.get(slot).int_at("booked") == 0)
+  })
+}
+
+test "a visitor can be moved out of a slot that stays over the limit" {
+  with_server(() => {
+    meg = log_in("meg")
+    (a, b) = (add_slot(meg, 2h, 3), add_slot(meg, 1h, 1))
+    booked = List.filled_by(3, _ => add_booking(meg, a))
+    expect meg.patch(a, `{"guides":1}`).status() == 200
+    expect post_move(meg, booked[0], b).status() == 201
+    expect meg.get(a).text_at("status") == "over_limit"
+  })
+}
+
+test "when ten visitors are moved to the last place at once, nine stay where they were" {
+  with_history(meg => {
+    (a, b) = (add_slot(meg, 2h, 10), add_slot(meg, 3h, 1))
+    booked = List.filled_by(10, _ => add_booking(meg, a))
+    _ = add_booking(meg, b)
+    replies = simulate(only: [], () => tasks.map_index(10, i => post_move(meg, booked[i], b)))
+
+    var stayed = List<Text>()
+    for i, reply in replies {
+      if is_refused(reply, 409, "too_risky") { stayed.push(id_of(booked[i])) }
+    }
+
+    expect replies.count(reply => reply.status() == 201) == 1 and stayed.size == 9
+    expect listed(meg, a, "id") == stayed and meg.get(b).int_at("booked") == 2
+  })
+}
+
+test "when two staff move one visitor at once, only one does" {
+  with_server(() => {
+    meg = log_in("meg")
+    staff = [meg, hire(meg, "sam")]
+    ann = add_visitor(meg, add_slot(meg, 2h, 1), "Ann")
+    empty = [add_slot(meg, 3h, 1), add_slot(meg, 4h, 1)]
+    replies = simulate(only: [], () => tasks.map_index(2, i => post_move(staff[i], ann, empty[i])))
+    expect replies.map(reply => reply.status()).sorted() == [201, 404]
+    moved = replies.first_where(reply => reply.status() == 201) else panic("one was accepted")
+    expect meg.get("/bookings?search=ann").json_at("bookings") == "[{moved.body}]"
+  })
+}
+
+// This runs many times, with a crash, a power failure or a disk fault at each write in turn.
+test "whatever fails, a visitor who is being moved has exactly one booking" {
+  with_server(() => {
+    meg = log_in("meg")
+    ann = add_visitor(meg, add_slot(meg, day, 1), "Ann")
+    roomy = [add_slot(meg, day * 2, 2), add_slot(meg, day * 3, 2)]
+    keyed = [1, 2].map(number => meg.with_header("idempotency-key", "key-{number}"))
+    replies = simulate(() => tasks.map_index(2, i => post_move(keyed[i], ann, roomy[i])))
+
+    saved = meg.get("/bookings?search=ann")
+    expect saved.int_at("bookings.size") == 1
+    retries = tasks.map_index(2, i => post_move(keyed[i], ann, roomy[i]))
+    for i, reply in replies {
+      if reply.end is :status(201) {
+        expect saved.json_at("bookings.0") == reply.body and retries[i].body == reply.body
+      }
+    }
+
+    expect retries.map(reply => reply.status()).sorted() == [201, 404]
+    moved = retries.first_where(reply => reply.status() == 201) else panic("one was accepted")
+    expect meg.get("/bookings?search=ann").json_at("bookings") == "[{moved.body}]"
+  })
+}
