@@ -60,6 +60,7 @@ until then both are managers.
 | `POST /slots/:slot/bookings/:id/move` | staff | Cancels it and books the visitor in the slot `to`, in one step. Returns the new booking, as a search shows it |
 | `PUT /slots/:slot/bookings/:id/attendance` | staff | Records or corrects `attended`, once the tour has begun |
 | `GET /bookings` | staff | Finds upcoming bookings whose name or contact contains `search`, in any case, each with its `slot` and `starts`. Takes `limit` and `cursor`, as for slots |
+| `GET /slots/:slot/relief` | staff | Shows how to bring it within the limit, until the tour begins. Takes `keep` |
 | `GET /figures` | staff | Shows each category's attendance and turnout |
 | `GET /report` | manager | Compares predictions with what happened. Takes `from` and `before` |
 

@@ -13,6 +13,7 @@ import ./accounts
 import ./attendance
 import ./bookings
 import ./policy
+import ./relief
 import ./report
 import ./search
 import ./slots
@@ -33,6 +34,7 @@ fn add_routes(edit router: http.Router<Text>) {
       or route.text is "PATCH /slots/:slot_id/bookings/:id" | "DELETE /slots/:slot_id/bookings/:id"
       or route.text is "PUT /slots/:slot_id/bookings/:id/attendance"
       or route.text is "GET /bookings" | "POST /slots/:slot_id/bookings/:id/move"
+      or route.text is "GET /slots/:slot_id/relief"
   }
 
   accounts.add_routes(edit router)
@@ -40,6 +42,7 @@ fn add_routes(edit router: http.Router<Text>) {
   slots.add_routes(edit router)
   bookings.add_routes(edit router)
   search.add_routes(edit router)
+  relief.add_routes(edit router)
   attendance.add_routes(edit router)
   report.add_routes(edit router)
   router.health("/healthz", () => true)

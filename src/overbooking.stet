@@ -5,7 +5,8 @@ import error
 import ./basis
 import ./risk { Chance }
 import ./state {
-  Basis, Booking, newest_booking_is_last, Prediction, Slot, State, tally_key, Visitor,
+  Basis, Booking, Guides, max_guides, newest_booking_is_last, Prediction, Slot, State, tally_key,
+  Visitor,
 }
 import ./turnout { Category, Tally }
 
@@ -149,6 +150,30 @@ fn obstacle(state: State, slot_id: Str, slot: Slot, now: Moment) -> Refusal? {
 }
 
 fn is_within_limit(state: State, slot_risk: Chance) -> Bool { slot_risk <= state.policy.max_risk }
+
+// Returns how many bookings in a row the slot would accept now, counting no further than `wanted`.
+pub fn places_left(state: State, slot_id: Str, slot: Slot, now: Moment, wanted: Size) -> Size {
+  if obstacle(state, slot_id, slot, now) is not none { return 0 }
+  next = chance_ahead(state, newcomer(slot, now))
+  var chances = chances_ahead(state, state.bookings_in(slot_id)), places = 0
+  while places < wanted and chances.size < max_bookings {
+    chances.push(next)
+    if not is_within_limit(state, risk.of_too_many(chances, slot.guides)) { break }
+    places += 1
+  }
+
+  places
+}
+
+// Returns the fewest guides that would hold an upcoming slot's bookings within the limit.
+pub fn guides_needed(state: State, slot_id: Str) -> Guides? {
+  chances = chances_ahead(state, state.bookings_in(slot_id))
+  for guides in 0..=max_guides {
+    if is_within_limit(state, risk.of_too_many(chances, guides)) { return guides }
+  }
+
+  none
+}
 
 // `closed` means that the next booking would be refused. A slot is `over_limit` if something other
 // than a booking has raised its risk past the limit, such as a reconfirmation.

@@ -51,6 +51,16 @@ test "some bookings are refused at any limit" {
   expect fill(gym(2, 1)) == (500, "too_many_bookings")
 }
 
+test "a slot has as many places left as the bookings that it goes on to accept" {
+  gym_state = gym(each(0, 2, 100), each(0, 0.3125, 1))
+  at = now + each(0s, 1ms, 168h)
+  slot = gym_state.slots.get("slot") else panic("the gym has that slot")
+  (accepted, _) = fill(copy gym_state, at)
+  for wanted in [0, 3, 1000] {
+    expect places_left(gym_state, "slot", slot, at, wanted) == min(accepted, wanted)
+  }
+}
+
 // This is the harm that the service exists to prevent, so it looks only at who arrives. Half of the
 // visitors reconfirm after the slot has filled, and they come three times as often as the rest.
 test "over many full tours, visitors go unattended less often than the limit allows" {

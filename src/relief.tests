@@ -1,0 +1,140 @@
+import server/scenarios { Reply, TestClient, anonymous, move_clock }
+import ./gym {
+  add_booking, add_slot, add_visitor, hire, id_of, is_refused, log_in, post_move, post_slot,
+  put_attendance, reconfirm, with_history, with_server,
+}
+
+with scenarios
+
+fn get_plan(client: TestClient, slot: Str, keep: [Text] = []) -> Reply {
+  client.get("{slot}/relief?keep={keep.map(id_of).join(",")}")
+}
+
+fn figures(reply: Reply) -> (F64?, Text, F64?) {
+  (reply.json_at("risk").to_float(), reply.json_at("guides_needed"), risk_after(reply))
+}
+
+fn risk_after(reply: Reply) -> F64? { reply.json_at("risk_after").to_float() }
+
+// Returns each move's visitor and the path of its slot, which is "" if there's none to offer.
+fn moves(reply: Reply) -> List<(Text, Text)> {
+  List.filled_by(reply.int_at("moves.size"), i => {
+    is_offered = reply.json_at("moves.{i}.to") != "null"
+    slot = if is_offered { "/slots/{reply.text_at("moves.{i}.to")}" } else { "" }
+    (reply.text_at("moves.{i}.booking.name"), slot)
+  })
+}
+
+fn set_guides(meg: TestClient, slot: Str, guides: Int) {
+  expect meg.patch(slot, "\{\"guides\":{guides}}").status() == 200
+}
+
+fn add_three(meg: TestClient, slot: Str) -> (Text, Text, Text) {
+  (add_visitor(meg, slot, "Ann"), add_visitor(meg, slot, "Bo"), add_visitor(meg, slot, "Cy"))
+}
+
+test "a plan prefers a visitor who hasn't reconfirmed, and never lists one who is kept" {
+  with_history(meg => {
+    sam = hire(meg, "sam")
+    (a, b, c) = (add_slot(meg, 2h, 2), add_slot(meg, 3h, 1), add_slot(meg, 4h, 1))
+    (ann, bo, cy) = add_three(meg, a)
+    in_b = [add_booking(meg, b), add_booking(meg, b)]
+    expect sam.get("{a}/relief").body
+      == `{"risk":0.125000000,"guides_needed":2,"moves":[],"risk_after":0.125000000}`
+
+    for booking in [ann, bo] { reconfirm(sam, booking) }
+    before = sam.get("/slots").body
+    shown = get_plan(sam, a)
+    expect figures(shown) == (0.32, "3", 0.0) and moves(shown) == [("Cy", c)]
+    expect shown.json_at("moves.0.booking") == sam.get("{a}/bookings").json_at("bookings.2")
+    expect shown.text_at("moves.0.to_starts") == sam.get(c).text_at("starts")
+    expect moves(get_plan(sam, a, [cy])) == [("Bo", c)]
+
+    all_kept = get_plan(sam, a, [ann, bo, cy])
+    expect figures(all_kept) == (0.32, "3", 0.32) and moves(all_kept) == []
+    expect get_plan(sam, a, in_b + ["/nobody", "/"]).body == shown.body
+    for keep in ["{id_of(bo)},%20{id_of(cy)},", "{id_of(bo)}&keep={id_of(cy)}"] {
+      expect moves(sam.get("{a}/relief?keep={keep}")) == [("Ann", c)]
+    }
+
+    expect sam.get("/slots").body == before
+    expect get_plan(anonymous(), a).status() == 401
+    expect get_plan(sam, "/slots/nowhere").status() == 404
+  })
+}
+
+test "a plan moves as few as it can, counts the moves above, and works" {
+  with_history(meg => {
+    (a, b, c) = (add_slot(meg, 2h, 2), add_slot(meg, 3h, 1), add_slot(meg, 4h, 1))
+    (ann, bo, cy) = add_three(meg, a)
+    _ = add_booking(meg, b)
+    reconfirm(meg, ann)
+    set_guides(meg, a, 1)
+
+    shown = get_plan(meg, a)
+    expect figures(shown) == (0.65, "2", 0.25) and moves(shown) == [("Ann", b)]
+    too_few = get_plan(meg, a, [ann, bo])
+    expect moves(too_few) == [("Cy", b)] and risk_after(too_few) == 0.4
+    without_ann = get_plan(meg, a, [ann])
+    expect moves(without_ann) == [("Cy", b), ("Bo", c)] and risk_after(without_ann) == 0.0
+
+    expect post_move(meg, cy, b).status() == 201
+    expect meg.get(a).text_at("status") == "over_limit"
+    expect meg.get(a).json_at("risk") == "0.400000000"
+    expect post_move(meg, bo, c).status() == 201
+    expect meg.get(a).text_at("status") == "closed" and meg.get(a).json_at("risk") == "0.000000000"
+  })
+}
+
+test "a plan offers only later slots within 168 hours, and still lists those who have none" {
+  with_history(meg => {
+    starts = Clock.now() + 48h
+    a = "/slots/{post_slot(meg, starts, 2).text_at("id")}"
+    last = "/slots/{post_slot(meg, starts + 168h, 1).text_at("id")}"
+    for later in [-1h, 168h + 1ms, 169h] {
+      expect post_slot(meg, starts + later, 1).status() == 201
+    }
+
+    _ = add_visitor(meg, a, "Ann")
+    move_clock(46h)
+    for name in ["Bo", "Cy"] { _ = add_visitor(meg, a, name) }
+    set_guides(meg, a, 0)
+
+    shown = get_plan(meg, a)
+    expect figures(shown) == (1.0, "2", 0.0)
+    expect moves(shown) == [("Ann", last), ("Cy", ""), ("Bo", "")]
+    for i in 1..3 { expect shown.json_at("moves.{i}.to_starts") == "null" }
+    move_clock(2h)
+    expect is_refused(get_plan(meg, a), 409, "tour_begun")
+  })
+}
+
+test "a plan passes over a slot with no guides, or one that began before the clock was set back" {
+  with_server(() => {
+    meg = log_in("meg")
+    (a, begun) = (add_slot(meg, 2h, 1), add_slot(meg, 3h, 5))
+    (_, spare) = (add_slot(meg, 4h, 0), add_slot(meg, 5h, 1))
+    (_, vic) = (add_visitor(meg, a, "Ann"), add_booking(meg, begun))
+    set_guides(meg, a, 0)
+    move_clock(3h)
+    expect put_attendance(meg, vic, true).status() == 200
+    move_clock(-3h)
+    expect moves(get_plan(meg, a)) == [("Ann", spare)]
+    expect is_refused(get_plan(meg, begun), 409, "tour_begun")
+  })
+}
+
+test "a slot may need from no guides to 100, or more than it can have" {
+  with_server(() => {
+    meg = log_in("meg")
+    slot = add_slot(meg, 1h, 1)
+    expect figures(get_plan(meg, slot)) == (0.0, "0", 0.0)
+    expect meg.patch("/policy", `{"max_risk":1}`).status() == 200
+    booked = List.filled_by(101, _ => add_booking(meg, slot))
+    expect figures(get_plan(meg, slot)) == (1.0, "0", 1.0)
+    expect meg.patch("/policy", `{"max_risk":0.5}`).status() == 200
+    expect figures(get_plan(meg, slot)) == (1.0, "null", 0.0)
+    expect meg.delete(booked[0]).status() == 204
+    expect figures(get_plan(meg, slot)) == (1.0, "100", 0.0)
+  })
+}
