@@ -4,7 +4,9 @@ import json
 import random
 import time
 import server/scenarios { Reply, TestClient, move_clock }
-import ./gym { log_in, post_booking, post_move, post_slot, put_attendance, with_server }
+import ./gym {
+  id_of, log_in, post_booking, post_move, post_slot, put_attendance, texts_at, with_server,
+}
 
 data Forecast { risk: F64, limit: F64 }
 data Tour { path: Text, starts: Moment, guides: Int, forecast: Forecast? = none }
@@ -31,6 +33,7 @@ type Model {
   overbooked: Int = 0,
   reopened: Int = 0,
   moved: Int = 0,
+  unplaced: Int = 0,
 }
 
 fn lead_at(tour: Tour) -> Int {
@@ -315,4 +318,104 @@ test "the server agrees with a plain model" with scenarios {
 
   // Otherwise the run would show very little.
   expect model.overbooked > 0 and model.reopened > 0 and model.moved > 0
+}
+
+// Returns the positions of a tour's visits that may be asked to move, of one kind, in ranked order.
+fn Model.ranking(self, tour: Int, reconfirmed: Bool, kept: [Text]) -> List<Int> {
+  var ranked = List<Int>()
+  for at, visit in @visits {
+    if visit.tour != tour or visit.reconfirmed != reconfirmed or kept.has(visit.path) { continue }
+    ranked.insert(ranked.count(other => @chance(@visits[other]) > @chance(visit)), at)
+  }
+
+  ranked
+}
+
+// Returns the paths of the visits that a plan should list.
+fn Model.to_ask(self, tour: Int, kept: [Text]) -> List<Text> {
+  (unsure, sure) = (@ranking(tour, false, kept), @ranking(tour, true, kept))
+  for total in 0..=unsure.size + sure.size {
+    for of_sure in max(total - unsure.size, 0)..=min(total, sure.size) {
+      asked = (unsure[..total - of_sure] + sure[..of_sure]).map(at => copy @visits[at].path)
+      staying = @visits_to(tour).filter(visit => not asked.has(visit.path))
+      if more_than(@tours[tour].guides, staying.map(visit => @chance(visit))) <= @limit {
+        return asked
+      }
+    }
+  }
+
+  (unsure + sure).map(at => copy @visits[at].path)
+}
+
+fn Model.to_offer(self, tour: Int) -> Int? {
+  List
+    .filled_by(@tours.size, other => other)
+    .filter(other => 0s < @tours[other].starts - @tours[tour].starts <= 168h and @has_room(other))
+    .min_by(other => @tours[other].starts)
+}
+
+// Compares a tour's plan, and carries it out. A visitor who is offered nothing cancels.
+fn Model.relieve(edit self, meg: TestClient, tour: Int, kept: [Text]) {
+  path = copy @tours[tour].path
+  plan = meg.get("{path}/relief?keep={kept.map(id_of).join(",")}")
+  if not is_done(plan, @is_upcoming(tour)) { return }
+  expect plan.json_at("risk") == meg.get(path).json_at("risk")
+  chances = @visits_to(tour).map(visit => @chance(visit))
+  needed = plan.int_at("guides_needed")
+  expect more_than(needed, chances) <= @limit < more_than(needed - 1, chances)
+
+  asked = @to_ask(tour, kept)
+  expect texts_at(plan, "moves", "booking.id") == asked.map(id_of)
+  for i, booking in asked {
+    at = @visits.find_where(visit => visit.path == booking) else panic("that's a visit")
+    if @to_offer(tour) is some(to) {
+      expect plan.text_at("moves.{i}.to") == id_of(@tours[to].path)
+      expect time.parse(plan.text_at("moves.{i}.to_starts")) == @tours[to].starts
+      @move(meg, at, to)
+    } else {
+      expect plan.json_at("moves.{i}.to") == "null" and meg.delete(booking).status() == 204
+      _ = @visits.remove(at)
+      @unplaced += 1
+    }
+  }
+
+  expect meg.get(path).json_at("risk") == plan.json_at("risk_after")
+}
+
+test "a plan agrees with the model, and works" with scenarios {
+  set_time_limit(120s)
+  var rng = random.new(each(1, 2, 3)), model = Model {}
+  with_server(() => {
+    for _ in 0..30 {
+      meg = log_in("meg")
+      model.change_policy(meg, edit rng)
+      for hours_ahead in [2 + rng.below(20), [10, 30, 80, 180][rng.below(4)]] {
+        model.add_tour(meg, hours_ahead, 1 + rng.below(4))
+      }
+
+      // The sooner of those two often has slots to offer, and the later one seldom does.
+      newest = model.tours.size - 1
+      tour = if rng.below(4) == 0 { newest } else { newest - 1 }
+      for _ in 0..6 { model.book(meg, tour) }
+      for _ in 0..4 { model.book(meg, max(newest - rng.below(6), 0)) }
+      for at in 0..model.visits.size {
+        if model.is_upcoming(model.visits[at].tour) and rng.below(4) == 0 {
+          model.reconfirm(meg, at, true)
+        }
+      }
+
+      model.set_guides(meg, tour, rng.below(3))
+      kept = model.visits_to(tour).filter(_ => rng.below(5) == 0).map(visit => copy visit.path)
+      model.relieve(meg, tour, kept)
+      for _ in 0..2 {
+        model.record_tour(meg, max(newest - rng.below(8), 0), edit rng)
+      }
+
+      model.pass_time(11h)
+    }
+
+    model.expect_same(log_in("meg"), edit rng)
+  })
+
+  expect model.moved > 5 and model.unplaced > 0  // Otherwise the run would show very little.
 }

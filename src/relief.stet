@@ -39,7 +39,9 @@ Move is Json { writes_null = true }
 data Plan { risk: Chance, guides_needed: Int?, moves: List<Move>, risk_after: Chance }
 Plan is Json { writes_null = true }
 
-fn plan(state: State, slot_id: Str, kept: Set<Text>, now: Moment) -> Plan {
+fn plan(state: State, slot_id: Str, kept: Set<Text>, clock: Moment) -> Plan {
+  // A move is timed to the millisecond, and the plan has to give it the same lead.
+  now = clock.round_down(1ms)
   slot = overbooking.upcoming_slot(state, slot_id, now)
   rows = state.bookings.all().under(slot_id).to_list()
   guests = rows.map((((_, id), booking)) => Guest {
@@ -69,8 +71,6 @@ data Wanted is http.Query { keep: List<Text> = [] }
 
 fn show(_: Employee, request: Request, slot_id: Str, wanted: Wanted) -> Plan {
   kept = Set.of(wanted.keep.join(",").split(',').map(id => copy id.trim()))
-
-  // A move is timed to the millisecond, and the plan has to give it the same lead.
-  now = Clock.now().round_down(1ms)
+  now = Clock.now()
   database.read(request, state => plan(state, slot_id, kept, now))
 }

@@ -3,6 +3,7 @@ import ./gym {
   add_booking, add_slot, add_visitor, hire, id_of, is_refused, log_in, post_move, post_slot,
   put_attendance, reconfirm, with_history, with_server,
 }
+import ./turnout { Category, Tally }
 
 with scenarios
 
@@ -137,4 +138,33 @@ test "a slot may need from no guides to 100, or more than it can have" {
     expect meg.delete(booked[0]).status() == 204
     expect figures(get_plan(meg, slot)) == (1.0, "100", 0.0)
   })
+}
+
+test "a move is offered just if it's accepted, even in the millisecond when its lead changes" {
+  (clock, is_accepted) = each((999us, false), (1ms, true))
+  var gym_state = State { policy: state.Policy { max_risk: 0.5 } }
+  same_day = Category { lead: :under_a_day, reconfirmed: false }
+  gym_state.tallies.put(state.tally_key(same_day), Tally { attended: 10, missed: 10 })
+
+  // Slot b has room for Ann only once it's under a day away.
+  for (id, ahead) in [("a", 24h - 1m), ("b", 24h)] {
+    gym_state.slots.insert(id, Slot { starts: Moment.epoch() + ahead, guides: 1 })
+    _ = overbooking.book(
+      edit gym_state,
+      id,
+      "1",
+      state.Visitor { name: "Ann", contact: "" },
+      Moment.epoch() - 1h,
+    )
+  }
+
+  _ = gym_state.slots.update("a", slot => slot.guides = 0)
+  now = Moment.epoch() + clock
+  expect (plan(gym_state, "a", Set(), now).moves[0].to == "b") == is_accepted
+  moved = overbooking.move(edit gym_state, "a", "1", "b", "2", now.round_down(1ms)) catch _ {
+    expect not is_accepted
+    return
+  }
+
+  expect is_accepted and moved.category == same_day
 }
