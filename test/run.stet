@@ -1,6 +1,6 @@
 // Fills the largest slot that the limits allow on the built server, with real sockets and files,
-// and checks that it's still there after a kill. This starts in an empty folder, with the program's
-// path in PROGRAM, a free port in PORT, and its address in URL.
+// checks that it's still there after a kill, and then relieves it. This starts in an empty folder,
+// with the program's path in PROGRAM, a free port in PORT, and its address in URL.
 import exec
 import json { Json }
 import settings
@@ -13,6 +13,11 @@ data NewSlot is Json { starts: Moment, guides: Int }
 data Slot is Json { id: Text, booked: Int, risk: F64, status: Text }
 data Visitor is Json { name: Text, contact: Text }
 data Bookings is Json { bookings: List<Visitor> }
+data Booking is Json { id: Text }
+data Found is Json { bookings: List<Booking>, next: Text? }
+data Move is Json { booking: Booking, to: Text }
+data Plan is Json { moves: List<Move>, risk_after: F64 }
+data Destination is Json { to: Text }
 
 const most_guides = 100
 const most_bookings = 500
@@ -41,6 +46,52 @@ fn expect_booking(api: web.Client, slot_id: Str, visitor: Visitor, status: u16) 
   if result.status() != status { panic("a booking should have got {status}") }
 }
 
+fn patch(api: web.Client, path: Url, body: Str) {
+  _ = api.request(path, web.Request { method: "PATCH", body: :json(body) })
+}
+
+// Returns the ids from every page of a search.
+fn search(api: web.Client, text: Str) -> List<Text> {
+  var ids = List<Text>(), cursor = ""
+  loop {
+    page = api.get_json<Found>("/bookings?search={text}&limit=200&cursor={cursor}")
+    ids.append(page.bookings.map(booking => copy booking.id))
+    cursor = page.next else return ids
+  }
+}
+
+// Moves all that the full slot's guides can't take to 200 slots in the following week.
+fn relieve(api: web.Client, slot_id: Str, starts: Moment) {
+  ids = search(api, "𠮷")
+  if ids.size != most_bookings { panic("the search missed a booking") }
+  for id in ids[..most_bookings / 2] {
+    patch(api, "/slots/{slot_id}/bookings/{id}", `{"reconfirmed":true}`)
+  }
+
+  for later in 1..=200 {
+    _ = api.post_json<Slot>("/slots", json.encode(NewSlot {
+      starts: starts + 50m * later,
+      guides: 2,
+    }))
+  }
+
+  patch(api, "/policy", `{"max_risk":0}`)
+  all_kept = api.get_json<Plan>("/slots/{slot_id}/relief?keep={ids.join(",")}")
+  if all_kept != (Plan { moves: [], risk_after: 1.0 }) { panic("a kept visitor was listed") }
+
+  asked = Clock.monotonic()
+  plan = api.get_json<Plan>("/slots/{slot_id}/relief")
+  if Clock.monotonic() - asked >= 2s { panic("the plan took too long") }
+  for move in plan.moves {
+    path: Url = "/slots/{slot_id}/bookings/{move.booking.id}/move"
+    _ = api.post_json<Booking>(path, json.encode(Destination { to: move.to }))
+  }
+
+  left = api.get_json<Slot>("/slots/{slot_id}")
+  if left.booked != most_guides or left.risk != plan.risk_after { panic("the plan didn't work") }
+  if search(api, "𠮷").size != most_bookings { panic("a move lost or doubled a booking") }
+}
+
 fn main() {
   url = settings.url("URL") else panic("URL isn't set")
   var api = web.Client { site: web.site(url) }, server = start()
@@ -57,7 +108,7 @@ fn main() {
   expect_booking(api, id, visitor, 409)
 
   // At any risk, only the quota stops it.
-  _ = api.request("/policy", web.Request { method: "PATCH", body: :json(`{"max_risk":1}`) })
+  patch(api, "/policy", `{"max_risk":1}`)
   for _ in most_guides..most_bookings { expect_booking(api, id, visitor, 201) }
   expect_booking(api, id, visitor, 409)
 
@@ -70,6 +121,7 @@ fn main() {
 
   saved = api.get_json<Bookings>("/slots/{id}/bookings").bookings
   if saved != List.filled(most_bookings, visitor) { panic("a booking is lost") }
+  relieve(api, id, new_slot.starts)
 
   // On Windows, :term is a kill.
   stopped = exec.stop(server, :term, 10s)
