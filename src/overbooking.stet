@@ -5,8 +5,7 @@ import error
 import ./basis
 import ./risk { Chance }
 import ./state {
-  Basis, Booking, Guides, max_guides, newest_booking_is_last, Prediction, Slot, State, tally_key,
-  Visitor,
+  Basis, Booking, Guides, newest_booking_is_last, Prediction, Slot, State, tally_key, Visitor,
 }
 import ./turnout { Category, Tally }
 
@@ -168,7 +167,7 @@ pub fn places_left(state: State, slot_id: Str, slot: Slot, now: Moment, wanted: 
 // Returns the fewest guides that would hold an upcoming slot's bookings within the limit.
 pub fn guides_needed(state: State, slot_id: Str) -> Guides? {
   chances = chances_ahead(state, state.bookings_in(slot_id))
-  for guides in 0..=max_guides {
+  for guides in 0..=100 {
     if is_within_limit(state, risk.of_too_many(chances, guides)) { return guides }
   }
 

@@ -14,10 +14,8 @@ pub const manager_role = 1
 // The manager's choices. Nothing is overbooked until they've said what risk they accept.
 pub data Policy { max_risk: Chance = 0, min_history: MinHistory = 20 }
 
-pub const max_guides = 100
-
 // Each guide looks after one visitor.
-pub type Guides = Int where 0 <= it <= max_guides
+pub type Guides = Int where 0 <= it <= 100
 
 // What a tour is predicted from: the policy and the figures as they stood just before it began.
 pub data Basis { policy: Policy, tallies: Map<Category, Tally> }
