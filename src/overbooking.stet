@@ -5,7 +5,8 @@ import error
 import ./basis
 import ./risk { Chance }
 import ./state {
-  Basis, Booking, Guides, newest_booking_is_last, Prediction, Slot, State, tally_key, Visitor,
+  Basis, Booking, Guides, newest_booking_is_last, other_slots_keep_their_bookings, Prediction, Slot,
+  State, tally_key, Visitor,
 }
 import ./turnout { Category, Tally }
 
@@ -152,10 +153,18 @@ fn is_within_limit(state: State, slot_risk: Chance) -> Bool { slot_risk <= state
 
 // Returns how many bookings in a row the slot would accept now, counting no further than `wanted`.
 pub fn places_left(state: State, slot_id: Str, slot: Slot, now: Moment, wanted: Size) -> Size {
+  claim result <= wanted
+  claim every earlier in 0..result { has_room_after(state, slot_id, slot, now, earlier) }
+  claim result == wanted or not has_room_after(state, slot_id, slot, now, result)
+
   if obstacle(state, slot_id, slot, now) is not none { return 0 }
   next = chance_ahead(state, newcomer(slot, now))
   var chances = chances_ahead(state, state.bookings_in(slot_id)), places = 0
   while places < wanted and chances.size < max_bookings {
+    invariant 0 <= places <= wanted
+    invariant identical(chances, with_newcomers(state, slot_id, slot, now, places))
+    invariant every earlier in 0..places { has_room_after(state, slot_id, slot, now, earlier) }
+
     chances.push(next)
     if not is_within_limit(state, risk.of_too_many(chances, slot.guides)) { break }
     places += 1
@@ -166,6 +175,17 @@ pub fn places_left(state: State, slot_id: Str, slot: Slot, now: Moment, wanted: 
 
 // Returns the fewest guides that would hold an upcoming slot's bookings within the limit.
 pub fn guides_needed(state: State, slot_id: Str) -> Guides? {
+  spec booked = turnouts_ahead(state, slot_id)
+  claim if result is some(enough) {
+    risk.rounded(booked, enough + 1) <= state.policy.max_risk.units
+  }
+
+  claim every fewer: Guides {
+    if fewer < (result else 101) {
+      risk.rounded(booked, fewer + 1) > state.policy.max_risk.units
+    }
+  }
+
   chances = chances_ahead(state, state.bookings_in(slot_id))
   for guides in 0..=100 {
     if is_within_limit(state, risk.of_too_many(chances, guides)) { return guides }
@@ -251,6 +271,36 @@ pub fn move(
   new_id: Str,
   now: Moment,
 ) -> Booking {
+  claim if (old state).is_newest_id(to, new_id) {
+    succeeds
+      == ((old state).bookings.row((slot_id, id)) is not none
+        and to != slot_id
+        and (old state).slots.row(slot_id) is some(own)
+        and is_upcoming(own, now)
+        and (old state).slots.row(to) is some(wanted)
+        and has_room(old state, to, wanted, now))
+  }
+
+  // The old booking has gone, the new one is there, and no other has changed.
+  claim if succeeds {
+    (old state).bookings.row((slot_id, id)) is some(was)
+      and state.slots.row(to) is some(booked)
+      and result == Booking {
+        visitor: was.visitor,
+        booked_at: now,
+        category: category_if_booked(booked, now),
+        attended: none,
+      }
+      and state.bookings.row((slot_id, id)) is none
+      and (old state).bookings.row((to, new_id)) is none
+      and state.bookings.row((to, new_id)) == result
+      and every key: (Text, Text) {
+        key == (slot_id, id)
+          or key == (to, new_id)
+          or identical(state.bookings.row(key), (old state).bookings.row(key))
+      }
+  }
+
   booking = error.found(state.bookings.get((slot_id, id)))
   _ = error.found(state.slots.get(to))
   if to == slot_id {
@@ -260,5 +310,6 @@ pub fn move(
   _ = upcoming_slot(state, slot_id, now)
   if booking.attended is not none { panic("a tour that has attendance has begun") }
   state.bookings.remove((slot_id, id))
+  proof other_slots_keep_their_bookings(old state, state, (slot_id, id), to)
   book(edit state, to, new_id, booking.visitor, now)
 }

@@ -63,3 +63,24 @@ spec fn has_room(state: State, slot_id: Str, slot: Slot, now: Moment) -> Bool {
     and state.bookings.count_in(:under(slot_id)) < 500
     and is_acceptable(state, booked + [turnout_ahead(state, category_if_booked(slot, now))], slot)
 }
+
+// The slot's turnouts once it has taken `count` more bookings.
+spec fn with_newcomers(
+  state: State,
+  slot_id: Str,
+  slot: Slot,
+  now: Moment,
+  count: Int,
+) -> [Chance] {
+  if count <= 0 { return turnouts_ahead(state, slot_id) }
+  with_newcomers(state, slot_id, slot, now, count - 1)
+    + [turnout_ahead(state, category_if_booked(slot, now))]
+}
+
+// Whether the slot should take one more booking, once it has taken `earlier` others.
+spec fn has_room_after(state: State, slot_id: Str, slot: Slot, now: Moment, earlier: Int) -> Bool {
+  is_upcoming(slot, now)
+    and slot.guides > 0
+    and state.bookings.count_in(:under(slot_id)) + earlier < 500
+    and is_acceptable(state, with_newcomers(state, slot_id, slot, now, earlier + 1), slot)
+}

@@ -47,3 +47,19 @@ pub proof fn newest_booking_is_last(
   newest: BookingRow = ((slot_id, id), booking)
   rows_in_order_are_unique(after, slot_id, earlier + [newest])
 }
+
+pub proof fn other_slots_keep_their_bookings(
+  before: State,
+  after: State,
+  changed: (Text, Text),
+  slot_id: Str,
+) {
+  require after.bookings.differs_only_at(before.bookings, changed) and changed.0 != slot_id
+  claim identical(after.stored_bookings(slot_id), before.stored_bookings(slot_id))
+
+  rows_in_order_are_unique(
+    after,
+    slot_id,
+    before.bookings.entries().filter(row => row.0.0 == slot_id),
+  )
+}
