@@ -136,3 +136,17 @@ proof fn fewer_is_likelier(chances: [Chance], count: Int) {
     fewer_is_likelier(others, count)
   }
 }
+
+pub proof fn another_visitor_keeps_order(low: [Chance], high: [Chance], extra: Chance, count: Int) {
+  require rounded(low, count) <= rounded(high, count)
+  require rounded(low, count - 1) <= rounded(high, count - 1)
+  claim rounded(low + [extra], count) <= rounded(high + [extra], count)
+
+  blending_keeps_order(
+    extra.units,
+    rounded(low, count - 1),
+    rounded(low, count),
+    rounded(high, count - 1),
+    rounded(high, count),
+  )
+}
