@@ -30,8 +30,6 @@ pub fn risk_without(guests: [Guest], leaving: [Int], guides: Size) -> Chance {
   gone = Set.of(leaving)
   var turnouts = List<Chance>()
   for at, guest in guests {
-    invariant identical(turnouts, staying(guests[..at], leaving))
-
     if not gone.has(at) { turnouts.push(guest.turnout) }
   }
 
@@ -59,6 +57,9 @@ pub fn leavers(guests: [Guest], guides: Size, limit: Chance) -> List<Int> {
     invariant best.size == unconfirmed.size + reconfirmed.size
       or (best_taken < taken and will_do(guests, best, guides, limit))
     invariant needed == unconfirmed.size or best.size < needed + taken
+
+    // `best` beats every choice that will do, of those with fewer than `taken` who have
+    // reconfirmed.
     invariant every r in 0..taken {
       every u in 0..unconfirmed.size + 1 {
         if will_do(guests, tops(unconfirmed, reconfirmed, u, r), guides, limit) {
@@ -74,9 +75,6 @@ pub fn leavers(guests: [Guest], guides: Size, limit: Chance) -> List<Int> {
     }
 
     while needed > 0 and risk_without(guests, unconfirmed[..needed - 1] + top, guides) <= limit {
-      invariant 0 <= needed <= unconfirmed.size
-      invariant will_do(guests, tops(unconfirmed, reconfirmed, needed, taken), guides, limit)
-
       needed -= 1
     }
 

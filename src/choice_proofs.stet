@@ -12,6 +12,7 @@ pub spec fn will_do(guests: [Guest], leaving: [Int], guides: Size, limit: Chance
   risk.rounded(staying(guests, leaving), guides + 1) <= limit.units
 }
 
+// Whether `a` ranks above `b`.
 spec fn is_ahead(guests: [Guest], a: Int, b: Int) -> Bool {
   0 <= a < guests.size
     and 0 <= b < guests.size
@@ -19,6 +20,7 @@ spec fn is_ahead(guests: [Guest], a: Int, b: Int) -> Bool {
       or (guests[a].turnout == guests[b].turnout and a > b))
 }
 
+// The choice that takes `u` from one ranking and `r` from the other.
 spec fn tops(unconfirmed: [Int], reconfirmed: [Int], u: Int, r: Int) -> [Int] {
   require 0 <= u <= unconfirmed.size and 0 <= r <= reconfirmed.size
 

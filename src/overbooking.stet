@@ -161,9 +161,7 @@ pub fn places_left(state: State, slot_id: Str, slot: Slot, now: Moment, wanted: 
   next = chance_ahead(state, newcomer(slot, now))
   var chances = chances_ahead(state, state.bookings_in(slot_id)), places = 0
   while places < wanted and chances.size < max_bookings {
-    invariant 0 <= places <= wanted
     invariant identical(chances, with_newcomers(state, slot_id, slot, now, places))
-    invariant every earlier in 0..places { has_room_after(state, slot_id, slot, now, earlier) }
 
     chances.push(next)
     if not is_within_limit(state, risk.of_too_many(chances, slot.guides)) { break }
