@@ -63,7 +63,8 @@ None.
 - `guides_needed` counts kept visitors too, and can be below the slot's guides. It's 0 for an empty
   slot, and at a limit of 1.
 - A plan holds no places. A later change can make one of its moves be refused, and so can time
-  passing, since a move's lead is counted from when it's made.
+  passing, since a move's lead is counted from when it's made. A plan goes by the machine's clock,
+  so while that makes up a small step back, moves count as made up to a minute after it.
 - Changes are timed to the millisecond, so one in the same millisecond as a tour's start isn't in its
   prediction. Their time stands still while the clock makes up a step back of a minute or less.
 - In data from an earlier release, saved predictions stay. A tour there that has begun and has no

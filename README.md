@@ -65,8 +65,8 @@ until then both are managers.
 | `GET /report` | manager | Compares predictions with what happened. Takes `from` and `before` |
 
 The manager can use the staff's routes too. Times are RFC 3339. A refusal has a code and a message,
-as in `{"error":"too_risky","message":"…"}`. To retry a booking or a move safely, send it with an
-`Idempotency-Key` header, which is remembered for a day, for the account that sent it.
+as in `{"error":"too_risky","message":"…"}`. To retry a booking or a move safely, send it with
+an `Idempotency-Key` header, which is remembered for a day, for the account that sent it.
 
 A slot's `status` is `open`, `closed` (the next booking would be refused), `over_limit`,
 `awaiting_attendance` or `completed`.
@@ -75,6 +75,41 @@ The report sets `predicted_overflows`, which is the sum of the tours' risks, bes
 `actual_overflows`, which counts the tours where more came than there were guides. For each category
 it sets `predicted_arrivals` beside `actual_arrivals`. It also counts `unattended_visitors`,
 `idle_guides`, and `tours_over_limit`, whose prediction was above the limit.
+
+## Relieving a slot
+
+When a slot is `over_limit`, ask for its plan, which changes nothing. To go on from the example
+above, say that Ann's guide is ill, and there's a tour the next day:
+
+    later=$(api /slots --json '{"starts":"2040-05-02T18:00:00Z","guides":1}' | field id)
+    api /slots/$slot -X PATCH --json '{"guides":0}'    # over_limit
+    api /slots/$slot/relief
+
+    {"risk":1.000000000,"guides_needed":1,
+     "moves":[{"booking":{"id":"…","name":"Ann","contact":"555 0100",…},
+               "to":"…","to_starts":"2040-05-02T18:00:00.000Z"}],
+     "risk_after":0.000000000}
+
+Either the manager gives the slot `guides_needed` guides (null means that 100 wouldn't do), or staff
+call the visitors in `moves`, from the top, and offer each the slot `to`. The plan has each
+booking's id, and so does a search:
+
+    ann=$(api '/bookings?search=ann' | field id)
+    api "/slots/$slot/relief?keep=$ann"                                  # if she says no
+    api /slots/$slot/bookings/$ann/move --json "{\"to\":\"$later\"}"    # if she says yes
+
+- **Who is listed.** Those who have reconfirmed and those who haven't are ranked apart, by highest
+  turnout and then newest booking. The plan takes as few from the tops as bring the slot within the
+  limit, and of those choices, the one with the fewest who have reconfirmed. They're listed last.
+- **If someone says no,** ask again with `keep`, which takes the ids of all who are staying,
+  separated by commas. If moving everyone else wouldn't do, they're all listed, and `risk_after` is
+  still over the limit.
+- **What they're offered.** It's the earliest later slot, within 168 hours of their own, that would
+  accept them once the moves above are made. If there's none, `to` and `to_starts` are null.
+  `risk_after` supposes that everyone listed leaves, so move them somewhere else or cancel them.
+- **A move is a new booking,** with a new id and a lead from that moment, and isn't reconfirmed. It's
+  refused with 404 for an unknown booking or slot, then `same_slot`, then `tour_begun` if their own
+  tour has begun, and then as any booking would be. The visitor then stays where they were.
 
 ## What a tour is judged by
 
@@ -105,7 +140,7 @@ about changes, so they say nothing of data that was saved some other way.
 
 - No new booking is saved that leaves its slot's calculated risk above the limit. Each is checked
   against the limit as it's made, and the proof is that nothing gets round that check. A later
-  change, such as a reconfirmation, can still take the slot over.
+  change, such as a reconfirmation, can still take the slot over. This covers moves too.
 - A booking's lead is how far ahead of its slot it was made, and never changes.
 - Every change moves each category's figures by exactly the appointments that it records or
   corrects. A completed appointment is never deleted, cleared or moved to another category. So each
@@ -138,6 +173,17 @@ about changes, so they say nothing of data that was saved some other way.
 - A new booking holds the visitor that it was given, and isn't reconfirmed. Attendance is accepted
   exactly when the booking exists and its tour has begun, and is recorded as given. Neither changes
   another booking.
+- A move is accepted exactly when the booking exists, its tour hasn't begun, and it's to another slot
+  that's open, supposing the same of its id. It removes the old booking, adds a new one for the same
+  visitor, and changes no other.
+- `guides_needed` is the fewest that bring the slot's calculated risk within the limit, and is null
+  only if 100 wouldn't.
+- Given each visitor's turnout and who is kept, a plan's choice has nobody who is kept. It brings the
+  calculated risk within the limit, or else has everyone else. No choice from the tops of the two
+  rankings that would do is shorter, or as short with fewer who have reconfirmed. `risk_after` is
+  the calculated risk of those who aren't chosen.
+- The count of a slot's places that a plan offers from is how many newcomers in a row would fit, up
+  to the number that are still wanted.
 - Adding a tour to the report moves each total, and each category's row, by that tour's own amount.
   One that's only partly recorded is just counted as waiting.
 
@@ -156,6 +202,11 @@ and replies with what it got, is only tested.
   runs of random requests.
 - That every change goes through the step that keeps a tour's figures and policy, with the right
   time, and that they survive a restart. Also that old data opens, with its predictions.
+- That a plan works as a whole: that its choice is given the slot's own visitors, that it offers the
+  earliest slots, and that its moves are accepted and leave `risk_after`. Random plans are compared
+  with the model and carried out. A script carries out one for 500 bookings and 200 later slots,
+  which has to be made in under two seconds.
+- What a search finds, its order and its pages.
 - That `GET /slots` applies all of its filters together.
 - That the report starts from zero, and adds each tour that has begun in its period once.
 - That reconfirming, canceling and the manager's changes are accepted and saved as sent, and which
@@ -163,7 +214,8 @@ and replies with what it got, is only tested.
 - That over a simulated thousand full tours, fewer overflow than the limit allows.
 - That the server is set up to tell a manager from staff, and who can remove whom.
 - That no reply to a stranger, or to someone who was removed, depends on a visitor's booking.
-- That nothing accepted is lost or doubled by a crash, a retry or staff acting at the same time.
+- That nothing accepted is lost or doubled by a crash, a retry or staff acting at the same time,
+  and that a move which is refused changes nothing.
 
 Nothing can check that visitors really come independently, or behave as earlier ones did. The
 report is where that would show.
