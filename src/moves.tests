@@ -3,8 +3,8 @@ import tasks
 import time
 import server/scenarios { TestClient, anonymous, day, move_clock, power_loss, start }
 import ./gym {
-  add_booking, add_slot, add_visitor, hire, id_of, is_refused, log_in, post_move, put_attendance,
-  reconfirm, same_day_figures, texts_at, with_history, with_server,
+  add_booking, add_slot, add_visitor, hire, id_of, is_refused, log_in, post_booking, post_move,
+  put_attendance, reconfirm, same_day_figures, texts_at, with_history, with_server,
 }
 
 with scenarios
@@ -119,6 +119,22 @@ test "when ten visitors are moved to the last place at once, nine stay where the
 
     expect replies.count(reply => reply.status() == 201) == 1 and stayed.size == 9
     expect listed(meg, a, "id") == stayed and meg.get(b).int_at("booked") == 2
+  })
+}
+
+// This is shorter than the test above, so it's tried in many more orders.
+test "when a move and a booking want the last place at once, only one gets it" {
+  with_server(() => {
+    meg = log_in("meg")
+    (a, b) = (add_slot(meg, 2h, 1), add_slot(meg, 3h, 1))
+    ann = add_visitor(meg, a, "Ann")
+    statuses = simulate(only: [], () => tasks.map_index(2, i => {
+      if i == 0 { post_move(meg, ann, b).status() } else { post_booking(meg, b).status() }
+    }))
+
+    expect statuses.sorted() == [201, 409] and meg.get(b).int_at("booked") == 1
+    expect listed(meg, if statuses[0] == 201 { b } else { a }, "name") == ["Ann"]
+    expect meg.get("/bookings?search=ann").int_at("bookings.size") == 1
   })
 }
 
