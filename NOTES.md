@@ -2,7 +2,10 @@
 
 ## Open questions
 
-None.
+- **Is it enough to erase the name and contact from a booking whose tour has begun?** The ticket on
+  removals asks for every booking to go, in any slot, but rules 4 and 8 keep those, since the figures
+  and the report rest on them. So such a booking stays, with the name `(removed)` and an empty
+  contact, and counts in `removed`. Its id, times, category and attendance are left.
 
 ## Rules that must always hold
 
@@ -28,6 +31,10 @@ None.
 13. No move takes the slot that receives it over the limit.
 14. A plan works: made in order at that moment, every move that it offers is accepted, and once all
     those listed have left, the slot's risk is `risk_after`.
+15. After a removal, no list of bookings, search or plan shows the name or the contact from any
+    booking that had that contact.
+16. A removal doesn't remove or change anybody else's booking.
+17. A removal happens wholly or not at all, even after a crash.
 
 ## Other rules
 
@@ -44,8 +51,8 @@ None.
   begins that way, the report counts all who came as unattended.
 - Slots have no length. It's for the manager to keep apart those that need the same guides.
 - Staff book for visitors, whose names and contacts are kept for good unless the booking is
-  canceled. Even then they stay in the store's files for a day or two, and a retry with the
-  booking's key gets its first reply for a day.
+  canceled or its contact is removed. Even then they stay in the store's files for a day or two, and
+  a retry with the booking's key gets its first reply for a day.
 - A booking is for one visitor. In its lead, a day is 24 hours.
 - A name has up to 200 characters and can't be blank, and a contact has up to 300. Two bookings may
   have the same name or contact.
@@ -58,6 +65,10 @@ None.
 - A search looks for its text as given, spaces included, in the name or in the contact. Accents
   count, so "emile" doesn't find "Émile", but not whether one was typed as one character or two.
   Case follows Unicode's default rules, so "STRAUSS" finds "Strauß".
+- A removal compares whole contacts as a search compares text, so spaces count, even at the ends. A
+  booking that it deletes counts as canceled.
+- If a clock that was fast made a tour seem begun at a removal, its `(removed)` booking holds a place
+  once the clock is put right, until staff cancel it.
 - A move's old booking counts as canceled. A body with no `to` gets 400 before any other refusal.
 - In a plan, the newest booking is the one that was made last, even if the clock was set back.
 - `guides_needed` counts kept visitors too, and can be below the slot's guides. It's 0 for an empty
