@@ -1,18 +1,13 @@
 // Staff find a visitor's upcoming bookings, without knowing their slots.
 import json { Json }
-import unicode
 import server/http { Request }
 import server/verbs { Verbs }
 import ./accounts { Employee }
 import ./bookings { PlacedBooking }
 import ./slots { PageSize }
-import ./state { database, State, Visitor }
+import ./state { database, folded, State, Visitor }
 
 pub fn add_routes(edit router: http.Router<Text>) { router.read("GET /bookings", list) }
-
-// Returns text that's the same in any case, and however its accents were typed. Unlike
-// `unicode.name_key` it keeps spaces at the ends, so that "Ann " doesn't find Joanna.
-fn folded(text: Str) -> Text { unicode.nfc(unicode.fold_full(unicode.nfd(text))) }
 
 fn matches(visitor: Visitor, folded_search: Str) -> Bool {
   folded(visitor.name).contains(folded_search) or folded(visitor.contact).contains(folded_search)

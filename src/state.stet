@@ -1,6 +1,7 @@
 // The stored data, and the rules that every change to it has to pass.
 part state_proofs
 
+import unicode
 import server/saved_state { Tx }
 import server/store
 import ./basis
@@ -41,14 +42,27 @@ pub type Contact = Text where it.char_count() <= 300
 
 pub data Visitor { name: Name, contact: Contact }
 
+// Returns text that's the same in any case, and however its accents were typed. Unlike
+// `unicode.name_key` it keeps spaces at the ends, so that "Ann " doesn't find Joanna.
+pub fn folded(text: Str) -> Text { unicode.nfc(unicode.fold_full(unicode.nfd(text))) }
+
 // A booking is a completed appointment once `attended` says whether the visitor came.
 pub data Booking { visitor: Visitor, booked_at: Moment, category: Category, attended: Bool? = none }
+
+pub data BookingIndexes { contact: store.Index<Text> }
+
+pub BookingIndexes is store.Indexes<(Text, Text), Booking> {
+  // Bookings are kept for good, so a removal can't read them all while other changes wait for it.
+  fn add_keys(edit self, _key: (Text, Text), booking: Booking) {
+    if not booking.visitor.contact.is_empty() { @contact.add(folded(booking.visitor.contact)) }
+  }
+}
 
 pub type State {
   pub policy: Policy = Policy {},
   pub slots: store.Table<Text, Slot, store.InMemory, SlotIndexes> = store.Table(),
   // The key is the slot's id and the booking's own, so a slot's are in the order they were made.
-  pub bookings: store.Table<(Text, Text), Booking> = store.Table(),
+  pub bookings: store.Table<(Text, Text), Booking, store.InMemory, BookingIndexes> = store.Table(),
   // The attendance figures, under `tally_key`.
   pub tallies: store.Table<(Text, Text), Tally> = store.Table(),
   // A row is the basis of the tours that start after the previous key, up to and including its own.
@@ -107,6 +121,11 @@ pub fn State.bookings_in(self, slot_id: Str) -> List<Booking> {
 
   proof rows_in_order_are_unique(self, slot_id, rows)
   found
+}
+
+// Returns the keys of the bookings that have this whole contact, in any slot.
+pub fn State.keys_with_contact(self, contact: Str) -> List<(Text, Text)> {
+  @bookings.all_with_key(it => it.contact, folded(contact)).keys()
 }
 
 pub const database = saved_state.Database<State>.new()

@@ -202,3 +202,20 @@ test "a tour's guides, and an empty one's time, can change until the moment it b
   if slot.starts != tour_starts and now < tour_starts { before.bookings.remove(("slot", "a")) }
   expect broken_rule(before, state => state.slots.put("slot", slot), manager_role, now) == expected
 }
+
+test "bookings are found by their whole contact, in any case and however its accents were typed" {
+  var state = gym()
+
+  // The last one grows the most when it's folded, and still has to fit in an index's key.
+  longest = "\u{1d160}".repeat(300)
+  contacts: List<Text> = ["Zoë", "ZOE\u{308}", "zoe", "zoë ", "chloë zoë", "Strauß", copy longest]
+  for i, contact in contacts {
+    visitor = Visitor { name: "Zoë", contact }
+    state.bookings.insert(("slot {i}", "a"), Booking { ..booking(), visitor })
+  }
+
+  expect state.keys_with_contact("zoË") == [("slot 0", "a"), ("slot 1", "a")]
+  expect state.keys_with_contact("STRAUSS") == [("slot 5", "a")]
+  expect state.keys_with_contact(longest) == [("slot 6", "a")]
+  expect state.keys_with_contact("") == []
+}
