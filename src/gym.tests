@@ -58,14 +58,19 @@ pub fn post_move(client: TestClient, booking: Str, to_slot: Str) -> Reply {
   client.post("{booking}/move", json.object().put("to", id_of(to_slot)).finish())
 }
 
+pub fn post_removal(client: TestClient, contact: Str) -> Reply {
+  client.post("/bookings/remove", json.object().put("contact", contact).finish())
+}
+
 pub fn put_attendance(client: TestClient, booking: Str, attended: Bool) -> Reply {
   client.put("{booking}/attendance", json.object().put("attended", attended).finish())
 }
 
-// Runs a tour that's booked an hour ahead, with a guide for everyone. That takes an hour.
+// Runs a tour that's booked an hour ahead, with a guide for everyone and no contacts. That takes an
+// hour.
 pub fn run_tour(manager: TestClient, attendance: [Bool], reconfirmed: Bool = false) {
   slot = add_slot(manager, 1h, attendance.size)
-  booked = attendance.map(_ => add_booking(manager, slot))
+  booked = attendance.map(_ => add_visitor(manager, slot, "Vic Visitor"))
   if reconfirmed {
     for booking in booked { reconfirm(manager, booking) }
   }

@@ -14,6 +14,7 @@ import ./attendance
 import ./bookings
 import ./policy
 import ./relief
+import ./removal
 import ./report
 import ./search
 import ./slots
@@ -34,7 +35,7 @@ fn add_routes(edit router: http.Router<Text>) {
       or route.text is "PATCH /slots/:slot_id/bookings/:id" | "DELETE /slots/:slot_id/bookings/:id"
       or route.text is "PUT /slots/:slot_id/bookings/:id/attendance"
       or route.text is "GET /bookings" | "POST /slots/:slot_id/bookings/:id/move"
-      or route.text is "GET /slots/:slot_id/relief"
+      or route.text is "GET /slots/:slot_id/relief" | "POST /bookings/remove"
   }
 
   accounts.add_routes(edit router)
@@ -42,6 +43,7 @@ fn add_routes(edit router: http.Router<Text>) {
   slots.add_routes(edit router)
   bookings.add_routes(edit router)
   search.add_routes(edit router)
+  removal.add_routes(edit router)
   relief.add_routes(edit router)
   attendance.add_routes(edit router)
   report.add_routes(edit router)

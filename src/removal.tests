@@ -1,0 +1,174 @@
+// A removal takes one contact's details off the books, and leaves everything else.
+import server/scenarios { TestClient, anonymous, day, move_clock, power_loss, start }
+import ./gym {
+  add_slot, add_visitor, hire, id_of, is_refused, log_in, post_booking, post_move, post_removal,
+  put_attendance, reconfirm, same_day_figures, texts_at, with_history, with_server,
+}
+
+with scenarios
+
+fn removed(client: TestClient, contact: Str) -> Int {
+  reply = post_removal(client, contact)
+  expect reply.status() == 200
+  reply.int_at("removed")
+}
+
+fn listed(client: TestClient, slot: Str, field: Str) -> List<Text> {
+  texts_at(client.get("{slot}/bookings"), "bookings", field)
+}
+
+fn risk_and_status(client: TestClient, slot: Str) -> (Text, Text) {
+  shown = client.get(slot)
+  (shown.json_at("risk"), shown.text_at("status"))
+}
+
+test "a removal frees the contact's places in every slot, under any name" {
+  with_history(meg => {
+    (a, b) = (add_slot(meg, 2h, 1), add_slot(meg, 3h, 1))
+    _ = add_visitor(meg, a, "Ann", "555 0100")
+    bo = add_visitor(meg, a, "Bo", "555 0101")
+    reconfirm(meg, add_visitor(meg, b, "A. Lee", "555 0100"))
+    expect risk_and_status(meg, a) == ("0.250000000", "closed")
+
+    expect post_removal(meg, "555 0100").body == `{"removed":2}`
+    expect listed(meg, a, "id") == [id_of(bo)] and meg.get(b).int_at("booked") == 0
+    expect risk_and_status(meg, a) == ("0.000000000", "open")
+    expect meg.get("/bookings?search=0100").int_at("bookings.size") == 0
+    expect post_booking(meg, a).status() == 201
+  })
+}
+
+test "the whole contact has to match, in any case, and names play no part" {
+  with_history(meg => {
+    a = add_slot(meg, 2h, 5)
+    for name in ["Émile", "emile", "jean.émile", "émile"] {
+      _ = add_visitor(meg, a, "Vic", "{name}@example.com")
+    }
+
+    _ = add_visitor(meg, a, "émile@example.com")
+    before = meg.get("{a}/bookings")
+    expect removed(meg, "ÉMILE@EXAMPLE.COM") == 2
+    others = [1, 2, 4].map(i => before.json_at("bookings.{i}"))
+    expect meg.get("{a}/bookings").json_at("bookings") == "[{others.join(",")}]"
+  })
+}
+
+test "a removal needs an employee, and a contact of up to 300 characters that isn't blank" {
+  with_history(meg => {
+    a = add_slot(meg, 2h, 2)
+    _ = add_visitor(meg, a, "Ann", "555 0100")
+    _ = add_visitor(meg, a, "Bo")
+    for body in [`{}`, `{"contact":null}`] {
+      expect meg.post("/bookings/remove", body).status() == 400
+    }
+
+    for contact in ["", " ", "\t\u{a0}", "5".repeat(301)] {
+      expect post_removal(meg, contact).status() == 400
+    }
+
+    for contact in ["555 010", "555 0100 ", "5550100", "é".repeat(300)] {
+      expect removed(meg, contact) == 0
+    }
+
+    expect post_removal(anonymous(), "555 0100").status() == 401
+    expect listed(meg, a, "name") == ["Ann", "Bo"]
+    expect removed(hire(meg, "sam"), "555 0100") == 1 and listed(meg, a, "name") == ["Bo"]
+  })
+}
+
+test "a removal can bring a slot within the limit, and empty its plan" {
+  with_history(meg => {
+    a = add_slot(meg, 2h, 2)
+    booked = ["Ann", "Bo", "Cy"].map(name => add_visitor(meg, a, name, "{name}@example.com"))
+    for booking in booked[..2] { reconfirm(meg, booking) }
+    expect risk_and_status(meg, a) == ("0.320000000", "over_limit")
+    expect texts_at(meg.get("{a}/relief"), "moves", "booking.name") == ["Cy"]
+
+    expect removed(meg, "Cy@example.com") == 1
+    expect risk_and_status(meg, a) == ("0.000000000", "closed")
+    expect meg.get("{a}/relief").int_at("moves.size") == 0
+  })
+}
+
+test "a retry of a booking or a removal changes nothing, and the contact can be booked again" {
+  with_history(meg => {
+    (a, b, c) = (add_slot(meg, 2h, 1), add_slot(meg, 3h, 1), add_slot(meg, 4h, 1))
+    booker = meg.with_header("idempotency-key", "key-1")
+    remover = meg.with_header("idempotency-key", "key-2")
+    ann = `{"name":"Ann","contact":"555 0100"}`
+    first = booker.post("{a}/bookings", ann)
+    expect post_move(meg, "{a}/bookings/{first.text_at("id")}", b).status() == 201
+    expect removed(remover, "555 0100") == 1
+
+    retry = booker.post("{a}/bookings", ann)
+    expect retry.status() == 201 and retry.body == first.body
+    expect [a, b].all(slot => meg.get(slot).int_at("booked") == 0)
+
+    expect meg.post("{c}/bookings", ann).status() == 201
+    power_loss()
+    start([])
+    expect removed(remover, "555 0100") == 1 and listed(meg, c, "name") == ["Ann"]
+    expect is_refused(post_removal(remover, "555 0101"), 409, "key_reused")
+    expect removed(meg, "555 0100") == 1 and listed(meg, c, "name") == []
+  })
+}
+
+test "a tour that has begun loses only the name and the contact, whatever was recorded" {
+  with_history(meg => {
+    (past, begun) = (add_slot(meg, 1h, 3), add_slot(meg, 2h, 1))
+    upcoming = add_slot(meg, 3h, 1)
+    (came, missed) =
+      (add_visitor(meg, past, "Ann", "555 0100"), add_visitor(meg, past, "Ann", "555 0100"))
+    reconfirm(meg, came)
+    bo = add_visitor(meg, past, "Bo", "555 0101")
+    (awaited, _) = (add_visitor(meg, begun, "Ann", "555 0100"), add_visitor(meg, begun, "Cy"))
+    _ = add_visitor(meg, upcoming, "Ann", "555 0100")
+    move_clock(2h)
+    for booking in [came, missed, bo] {
+      expect put_attendance(meg, booking, booking != missed).status() == 200
+    }
+
+    paths: List<Text> = [
+      "{past}/bookings",
+      "{begun}/bookings",
+      copy past,
+      copy begun,
+      "/figures",
+      "/report",
+    ]
+    before = paths.map(path => meg.get(path).body)
+    expect removed(meg, "555 0100") == 4 and listed(meg, upcoming, "name") == []
+
+    power_loss()
+    start([])
+    (ann, erased) = (`"name":"Ann","contact":"555 0100"`, `"name":"(removed)","contact":""`)
+    expect paths.map(path => meg.get(path).body) == before.map(body => body.replace(ann, erased))
+    expect removed(meg, "555 0100") == 0 and removed(meg, "(removed)") == 0
+
+    // Attendance can still be recorded and corrected.
+    expect same_day_figures(meg) == (5, 17)
+    for booking in [awaited, missed] {
+      expect put_attendance(meg, booking, true).text_at("name") == "(removed)"
+    }
+
+    expect same_day_figures(meg) == (7, 16)
+  })
+}
+
+test "if a fast clock is put right, a removal keeps just the bookings whose tour has attendance" {
+  with_server(() => {
+    meg = log_in("meg")
+    (a, b) = (add_slot(meg, 1h, 3), add_slot(meg, 2h, 2))
+    (_, ann) = (add_visitor(meg, a, "Ann", "555 0100"), add_visitor(meg, b, "Ann", "555 0100"))
+    for slot in [a, b] { _ = add_visitor(meg, slot, "Bo", "555 0101") }
+    cy = add_visitor(meg, a, "Cy")
+    move_clock(day)
+    expect put_attendance(meg, cy, true).status() == 200 and removed(meg, "555 0100") == 2
+
+    move_clock(-day)
+    expect removed(meg, "555 0101") == 2
+    expect listed(meg, a, "name") == ["(removed)", "(removed)", "Cy"]
+    expect texts_at(meg.get("/bookings?search=removed"), "bookings", "id") == [id_of(ann)]
+    expect meg.delete(ann).status() == 204 and meg.get(b).int_at("booked") == 0
+  })
+}
