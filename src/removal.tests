@@ -1,5 +1,9 @@
 // A removal takes one contact's details off the books, and leaves everything else.
-import server/scenarios { TestClient, anonymous, day, move_clock, power_loss, start }
+import tasks
+import server/scenarios {
+  TestClient, anonymous, checkpoint, count_files_containing, day, move_clock, power_loss, start,
+  wait,
+}
 import ./gym {
   add_slot, add_visitor, hire, id_of, is_refused, log_in, post_booking, post_move, post_removal,
   put_attendance, reconfirm, same_day_figures, texts_at, with_history, with_server,
@@ -170,5 +174,77 @@ test "if a fast clock is put right, a removal keeps just the bookings whose tour
     expect listed(meg, a, "name") == ["(removed)", "(removed)", "Cy"]
     expect texts_at(meg.get("/bookings?search=removed"), "bookings", "id") == [id_of(ann)]
     expect meg.delete(ann).status() == 204 and meg.get(b).int_at("booked") == 0
+  })
+}
+
+test "when a visitor is moved and removed at once, both slots end up empty" {
+  with_history(meg => {
+    sam = hire(meg, "sam")
+    (a, b) = (add_slot(meg, 2h, 1), add_slot(meg, 3h, 1))
+    ann = add_visitor(meg, a, "Ann", "555 0100")
+    replies = simulate(only: [], () => tasks.map_index(2, i => {
+      if i == 0 { post_move(meg, ann, b) } else { post_removal(sam, "555 0100") }
+    }))
+
+    expect replies[0].status() is 201 | 404 and replies[1].int_at("removed") == 1
+    expect [a, b].all(slot => meg.get(slot).int_at("booked") == 0)
+  })
+}
+
+test "when attendance is recorded during a removal, it counts once and the name stays erased" {
+  with_server(() => {
+    meg = log_in("meg")
+    slot = add_slot(meg, 1h, 1)
+    ann = add_visitor(meg, slot, "Ann", "555 0100")
+    move_clock(1h)
+    replies = simulate(only: [], () => tasks.map_index(2, i => {
+      if i == 0 { put_attendance(meg, ann, true) } else { post_removal(meg, "555 0100") }
+    }))
+
+    expect replies[0].status() == 200 and replies[1].int_at("removed") == 1
+    expect listed(meg, slot, "name") == ["(removed)"] and same_day_figures(meg) == (1, 0)
+  })
+}
+
+// This runs many times, with a crash, a power failure or a disk fault at each write in turn.
+test "whatever fails, a removal happens wholly or not at all" {
+  with_server(() => {
+    meg = log_in("meg")
+    slots = [add_slot(meg, 1h, 1), add_slot(meg, day, 2), add_slot(meg, day * 2, 1)]
+    booked = slots.map(slot => add_visitor(meg, slot, "Ann", "555 0100"))
+    _ = add_visitor(meg, slots[1], "Bo", "555 0101")
+    move_clock(1h)
+    expect put_attendance(meg, booked[0], true).status() == 200
+    with_key = meg.with_header("idempotency-key", "key-1")
+    reply = simulate(() => post_removal(with_key, "555 0100"))
+
+    left = slots.flat_map(slot => listed(meg, slot, "name"))
+    expect left == ["(removed)", "Bo"]
+      or (left == ["Ann", "Ann", "Bo", "Ann"] and reply.end is not :status(200))
+    expect removed(with_key, "555 0100") == 3
+    expect slots.flat_map(slot => listed(meg, slot, "name")) == ["(removed)", "Bo"]
+  })
+}
+
+test "removed details are never logged, and leave the stored files within two days" {
+  with_server(() => {
+    meg = log_in("meg")
+    since = checkpoint()
+    for i, slot in [add_slot(meg, 1h, 1), add_slot(meg, day * 7, 2)] {
+      with_key = meg.with_header("idempotency-key", "key-{i}")
+      _ = add_visitor(with_key, slot, "Ann Lee", "ann@example.com")
+      if i == 1 { _ = add_visitor(meg, slot, "Bo", "bo@example.com") }
+    }
+
+    move_clock(1h)
+    expect meg.get("/bookings?search=ann@example.com").int_at("bookings.size") == 1
+    expect post_removal(meg, "ann@example.com".repeat(21)).status() == 400
+    expect removed(meg.with_header("idempotency-key", "key-2"), "ann@example.com") == 2
+
+    wait(day * 2)
+    expect count_files_containing("bo@example.com") > 0
+    for detail in ["Ann Lee", "ann@example.com"] {
+      expect count_files_containing(detail) == 0 and since.places_reached(detail) == []
+    }
   })
 }
