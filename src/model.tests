@@ -5,7 +5,7 @@ import random
 import time
 import server/scenarios { Reply, TestClient, move_clock }
 import ./gym {
-  id_of, log_in, post_booking, post_move, post_slot, put_attendance, texts_at, with_server,
+  id_of, log_in, post_move, post_removal, post_slot, put_attendance, texts_at, with_server,
 }
 
 data Forecast { risk: F64, limit: F64 }
@@ -15,6 +15,7 @@ data Visit {
   path: Text,
   tour: Int,
   lead: Int,
+  contact: Text = "",
   reconfirmed: Bool = false,
   forecast_chance: F64 = 0.0,
   came: Bool? = none,
@@ -34,6 +35,8 @@ type Model {
   reopened: Int = 0,
   moved: Int = 0,
   unplaced: Int = 0,
+  deleted: Int = 0,
+  erased: Int = 0,
 }
 
 fn lead_at(tour: Tour) -> Int {
@@ -143,9 +146,12 @@ fn Model.book(edit self, meg: TestClient, tour: Int) {
   (visit, has_room) = (@newcomer(tour), @has_room(tour))
   expect (meg.get(path).text_at("status") == "open") == has_room
 
-  reply = post_booking(meg, path)
+  // Several visits share each contact, and some contacts contain others.
+  contact = "{@visits.size % 13}@example.com"
+  body = json.object().put("name", "Vic").put("contact", contact).finish()
+  reply = meg.post("{path}/bookings", body)
   if is_done(reply, has_room) {
-    @visits.push(Visit { ..visit, path: "{path}/bookings/{reply.text_at("id")}" })
+    @visits.push(Visit { ..visit, contact, path: "{path}/bookings/{reply.text_at("id")}" })
     if @risk(tour) > 0.0 { @overbooked += 1 }
   }
 }
@@ -156,9 +162,35 @@ fn Model.move(edit self, meg: TestClient, at: Int, to: Int) {
   if to == from {
     expect reply.status() == 400
   } else if is_done(reply, @is_upcoming(from) and @has_room(to)) {
-    _ = @visits.remove(at)
-    @visits.push(Visit { ..visit, path: "{path}/bookings/{reply.text_at("id")}" })
+    contact = @visits.remove(at).contact
+    @visits.push(Visit { ..visit, contact, path: "{path}/bookings/{reply.text_at("id")}" })
     @moved += 1
+  }
+}
+
+// Removes a contact, and compares who is then listed in every tour.
+fn Model.remove(edit self, meg: TestClient, contact: Str) {
+  expect post_removal(meg, contact.upper_ascii()).int_at("removed")
+    == @visits.count(visit => visit.contact == contact)
+  for at in reverse 0..@visits.size {
+    if @visits[at].contact != contact { continue }
+    if @is_upcoming(@visits[at].tour) {
+      _ = @visits.remove(at)
+      @deleted += 1
+    } else {
+      @visits[at].contact = ""
+      @erased += 1
+    }
+  }
+
+  for tour in 0..@tours.size {
+    (listed, visits) = (meg.get("{@tours[tour].path}/bookings"), @visits_to(tour))
+    expect texts_at(listed, "bookings", "id") == visits.map(visit => id_of(visit.path))
+    for i, visit in visits {
+      name = if visit.contact == "" { "(removed)" } else { "Vic" }
+      expect listed.text_at("bookings.{i}.name") == name
+      expect listed.text_at("bookings.{i}.contact") == visit.contact
+    }
   }
 }
 
@@ -271,7 +303,7 @@ test "the server agrees with a plain model" with scenarios {
   set_time_limit(120s)
   var rng = random.new(each(1, 2, 3, 4)), model = Model {}
   with_server(() => {
-    for _ in 0..40 {
+    for round in 0..40 {
       meg = log_in("meg")  // A run lasts longer than a session does.
       model.change_policy(meg, edit rng)
       model.add_tour(meg, [2, 2, 30, 30, 80, 170][rng.below(6)], rng.below(6))
@@ -296,6 +328,7 @@ test "the server agrees with a plain model" with scenarios {
         model.record_tour(meg, max(newest - rng.below(6), 0), edit rng)
       }
 
+      if round % 5 == 4 { model.remove(meg, "{round / 5}@example.com") }
       model.expect_same(meg, edit rng)
 
       // Sometimes the clock runs days ahead, and the policy changes before and after it's put
@@ -318,6 +351,7 @@ test "the server agrees with a plain model" with scenarios {
 
   // Otherwise the run would show very little.
   expect model.overbooked > 0 and model.reopened > 0 and model.moved > 0
+  expect model.deleted > 0 and model.erased > 0
 }
 
 // Returns the positions of a tour's visits that may be asked to move, of one kind, in ranked order.
