@@ -5,7 +5,10 @@ import server/verbs { Verbs }
 import ./accounts { Employee }
 import ./state { Booking, Contact, database, State, Visitor }
 
-pub fn add_routes(edit router: http.Router<Text>) { router.write("POST /bookings/remove", remove) }
+pub fn add_routes(edit router: http.Router<Text>) {
+  // A removal is one change, however many bookings share the contact.
+  router.with(http.Options { cpu: 30s }, group => group.write("POST /bookings/remove", remove))
+}
 
 // Every booking has a name, so this stands in for one that has been erased.
 const nobody = Visitor { name: "(removed)", contact: "" }

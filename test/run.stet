@@ -1,6 +1,7 @@
 // Fills the largest slot that the limits allow on the built server, with real sockets and files,
-// checks that it's still there after a kill, and then relieves it. This starts in an empty folder,
-// with the program's path in PROGRAM, a free port in PORT, and its address in URL.
+// checks that it's still there after a kill, relieves it, and then removes its visitor. This starts
+// in an empty folder, with the program's path in PROGRAM, a free port in PORT, and its address in
+// URL.
 import exec
 import json { Json }
 import settings
@@ -18,6 +19,8 @@ data Found is Json { bookings: List<Booking>, next: Text? }
 data Move is Json { booking: Booking, to: Text }
 data Plan is Json { moves: List<Move>, risk_after: F64 }
 data Destination is Json { to: Text }
+data Contact is Json { contact: Text }
+data Removal is Json { removed: Int }
 
 const most_guides = 100
 const most_bookings = 500
@@ -122,6 +125,12 @@ fn main() {
   saved = api.get_json<Bookings>("/slots/{id}/bookings").bookings
   if saved != List.filled(most_bookings, visitor) { panic("a booking is lost") }
   relieve(api, id, new_slot.starts)
+
+  contact = json.encode(Contact { contact: visitor.contact })
+  removed = api.post_json<Removal>("/bookings/remove", contact).removed
+  if removed != most_bookings or search(api, "𠮷").size > 0 {
+    panic("the removal missed a booking")
+  }
 
   // On Windows, :term is a kill.
   stopped = exec.stop(server, :term, 10s)
