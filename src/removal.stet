@@ -3,7 +3,7 @@ import json { Json }
 import server/http { Request, Response }
 import server/verbs { Verbs }
 import ./accounts { Employee }
-import ./state { Booking, Contact, database, State, Visitor }
+import ./state { Booking, Contact, database, has_contact, State, Visitor }
 
 pub fn add_routes(edit router: http.Router<Text>) {
   // A removal is one change, however many bookings share the contact.
@@ -29,10 +29,42 @@ fn remove_booking(edit state: State, key: (Text, Text), now: Moment) {
   }
 }
 
+// What should be left of a booking whose visitor is taken off the books.
+spec fn remains(state: State, key: (Text, Text), now: Moment) -> Booking? {
+  (some(booking), some(slot)) = (state.bookings.row(key), state.slots.row(key.0)) else return none
+  if now < slot.starts and slot.prediction is none { return none }
+  Booking { ..booking, visitor: Visitor { name: "(removed)", contact: "" } }
+}
+
 // Returns how many bookings had the contact.
 fn remove_contact(edit state: State, contact: Str, now: Moment) -> Size {
+  claim result == (old state).bookings.entries().count(row => has_contact(row.1, contact))
+  claim every key: (Text, Text) {
+    if has_contact((old state).bookings.row(key), contact) {
+      state.bookings.row(key) == remains(old state, key, now)
+    } else {
+      state.bookings.row(key) == (old state).bookings.row(key)
+    }
+  }
+
+  // No booking is left with the contact, and nothing but bookings has changed.
+  claim every key: (Text, Text) { not has_contact(state.bookings.row(key), contact) }
+  claim identical(state, State { ..old state, bookings: state.bookings })
+
   keys = state.keys_with_contact(contact)
-  for key in keys { remove_booking(edit state, key, now) }
+  for done, key in keys {
+    invariant identical(state, State { ..old state, bookings: state.bookings })
+    invariant every other: (Text, Text) {
+      if keys[..done].has(other) {
+        state.bookings.row(other) == remains(old state, other, now)
+      } else {
+        state.bookings.row(other) == (old state).bookings.row(other)
+      }
+    }
+
+    remove_booking(edit state, key, now)
+  }
+
   keys.size
 }
 

@@ -123,9 +123,24 @@ pub fn State.bookings_in(self, slot_id: Str) -> List<Booking> {
   found
 }
 
+pub spec fn has_contact(booking: Booking?, contact: Str) -> Bool {
+  booking is some(it) and it.visitor.contact != "" and folded(it.visitor.contact) == folded(contact)
+}
+
 // Returns the keys of the bookings that have this whole contact, in any slot.
 pub fn State.keys_with_contact(self, contact: Str) -> List<(Text, Text)> {
-  @bookings.all_with_key(it => it.contact, folded(contact)).keys()
+  claim every key: (Text, Text) { result.has(key) == has_contact(@bookings.row(key), contact) }
+  claim every j, key in result {
+    every i in 0..j { result[i] < key }
+  }
+
+  claim result.size == @bookings.entries().count(row => has_contact(row.1, contact))
+
+  keys = @bookings.all_with_key(it => it.contact, folded(contact)).keys()
+  spec stored = @bookings.entries().filter(row => has_contact(row.1, contact))
+  prove every key: (Text, Text) { keys.has(key) == has_contact(@bookings.row(key), contact) }
+  proof same_members_sorted(keys, stored.map(row => row.0), (a, b) => a < b)
+  keys
 }
 
 pub const database = saved_state.Database<State>.new()
