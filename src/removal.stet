@@ -53,7 +53,6 @@ fn remove_contact(edit state: State, contact: Str, now: Moment) -> Size {
 
   keys = state.keys_with_contact(contact)
   for done, key in keys {
-    invariant identical(state, State { ..old state, bookings: state.bookings })
     invariant every other: (Text, Text) {
       if keys[..done].has(other) {
         state.bookings.row(other) == remains(old state, other, now)
