@@ -6,8 +6,8 @@ import server/request_search
 import server/scenarios { Reply, TestClient, anonymous, day, move_clock, power_loss, start }
 import server/two_worlds
 import ./gym {
-  add_booking, add_slot, hire, log_in, post_booking, post_move, post_removal, post_slot,
-  put_attendance, reconfirm, run_tour, same_day_figures, with_server,
+  add_booking, add_slot, add_visitor, hire, log_in, post_booking, post_move, post_removal,
+  post_slot, put_attendance, reconfirm, run_tour, same_day_figures, with_server,
 }
 
 with scenarios
@@ -90,7 +90,10 @@ fn set_up_staff(name: Str) -> Customer {
   spare = add_slot(meg, 13h, 1)
   expect post_move(employee, add_booking(employee, add_slot(meg, 14h, 1)), spare).status() == 201
   expect employee.get("/bookings?search=visitor").status() == 200
-  expect post_removal(employee, "555 0199").status() == 200
+
+  // The contact is booked afterwards, so that a repeat of this request has something to remove.
+  expect post_removal(employee, "{name}@example.com").status() == 200
+  _ = add_visitor(employee, add_slot(meg, 15h, 1), "Ann", "{name}@example.com")
 
   Customer {
     people: [meg, employee],
