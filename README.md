@@ -60,13 +60,14 @@ until then both are managers.
 | `POST /slots/:slot/bookings/:id/move` | staff | Cancels it and books the visitor in the slot `to`, in one step. Returns the new booking, as a search shows it |
 | `PUT /slots/:slot/bookings/:id/attendance` | staff | Records or corrects `attended`, once the tour has begun |
 | `GET /bookings` | staff | Finds upcoming bookings whose name or contact contains `search`, in any case, each with its `slot` and `starts`. Takes `limit` and `cursor`, as for slots |
+| `POST /bookings/remove` | staff | Takes a visitor off the books, by their whole `contact`, and returns how many bookings were `removed` |
 | `GET /slots/:slot/relief` | staff | Shows how to bring it within the limit, until the tour begins. Takes `keep` |
 | `GET /figures` | staff | Shows each category's attendance and turnout |
 | `GET /report` | manager | Compares predictions with what happened. Takes `from` and `before` |
 
 The manager can use the staff's routes too. Times are RFC 3339. A refusal has a code and a message,
-as in `{"error":"too_risky","message":"…"}`. To retry a booking or a move safely, send it with
-an `Idempotency-Key` header, which is remembered for a day, for the account that sent it.
+as in `{"error":"too_risky","message":"…"}`. To retry a booking, a move or a removal safely, send it
+with an `Idempotency-Key` header, which is remembered for a day, for the account that sent it.
 
 A slot's `status` is `open`, `closed` (the next booking would be refused), `over_limit`,
 `awaiting_attendance` or `completed`.
@@ -110,6 +111,28 @@ booking's id, and so does a search:
 - **A move is a new booking,** with a new id and a lead from that moment, and isn't reconfirmed. It's
   refused with 404 for an unknown booking or slot, then `same_slot`, then `tour_begun` if their own
   tour has begun, and then as any booking would be. The visitor then stays where they were.
+
+## Taking a visitor off the books
+
+When someone asks you to get rid of their name and number, send their contact:
+
+    api /bookings/remove --json '{"contact":"555 0100"}'    # {"removed":1}
+
+That covers every booking with that contact, in any slot and under any name, and can't be undone.
+The whole contact has to match. Case doesn't count, but accents and spaces do, so if they also gave
+"5550100" or an email address, send each. Their upcoming bookings are canceled, and those places can
+be booked at once. Nobody is barred, so the same contact can be booked again.
+
+What's left afterwards:
+
+- **A nameless booking in each tour that had begun.** The figures and the report rest on those, so
+  each keeps its id, its times, its category and its attendance, which can still be recorded. Its
+  name becomes `(removed)`, and its contact is empty. These count in `removed` too.
+- **Any booking of theirs that has no contact,** since names play no part. A search finds the
+  upcoming ones, which can be canceled.
+- **For a day, the replies to requests that had an `Idempotency-Key`.** A retry of their booking
+  still gets its first reply, with their details, and books nothing.
+- **For a day or two, their details in the stored files.** Any backup that you've made keeps them.
 
 ## What a tour is judged by
 
@@ -176,6 +199,9 @@ about changes, so they say nothing of data that was saved some other way.
 - A move is accepted exactly when the booking exists, its tour hasn't begun, and it's to another slot
   that's open, supposing the same of its id. It removes the old booking, adds a new one for the same
   visitor, and changes no other.
+- A removal deletes each booking with that contact whose tour hasn't begun, erases just the name and
+  the contact from the rest, and returns how many there were in all. It leaves no booking with that
+  contact, and changes no other booking, no slot and no figure.
 - `guides_needed` is the fewest that bring the slot's calculated risk within the limit, and is null
   only if 100 wouldn't.
 - Given each visitor's turnout and who is kept, a plan's choice has nobody who is kept. It brings the
@@ -207,6 +233,8 @@ and replies with what it got, is only tested.
   with the model and carried out. A script carries out one for 500 bookings and 200 later slots,
   which has to be made in under two seconds.
 - What a search finds, its order and its pages.
+- Which spellings of a contact count as the same in a removal. Also that a removal happens wholly or
+  not at all, whatever fails, and that the details leave the stored files within two days.
 - That `GET /slots` applies all of its filters together.
 - That the report starts from zero, and adds each tour that has begun in its period once.
 - That reconfirming, canceling and the manager's changes are accepted and saved as sent, and which
