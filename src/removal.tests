@@ -177,18 +177,25 @@ test "if a fast clock is put right, a removal keeps just the bookings whose tour
   })
 }
 
-test "when a visitor is moved and removed at once, both slots end up empty" {
-  with_history(meg => {
-    sam = hire(meg, "sam")
-    (a, b) = (add_slot(meg, 2h, 1), add_slot(meg, 3h, 1))
-    ann = add_visitor(meg, a, "Ann", "555 0100")
-    replies = simulate(only: [], () => tasks.map_index(2, i => {
-      if i == 0 { post_move(meg, ann, b) } else { post_removal(sam, "555 0100") }
-    }))
+fn race_move_and_removal(meg: TestClient) {
+  sam = hire(meg, "sam")
+  (a, b) = (add_slot(meg, 2h, 1), add_slot(meg, 3h, 1))
+  ann = add_visitor(meg, a, "Ann", "555 0100")
+  replies = simulate(only: [], () => tasks.map_index(2, i => {
+    if i == 0 { post_move(meg, ann, b) } else { post_removal(sam, "555 0100") }
+  }))
 
-    expect replies[0].status() is 201 | 404 and replies[1].int_at("removed") == 1
-    expect [a, b].all(slot => meg.get(slot).int_at("booked") == 0)
-  })
+  expect replies[0].status() is 201 | 404 and replies[1].int_at("removed") == 1
+  expect [a, b].all(slot => meg.get(slot).int_at("booked") == 0)
+}
+
+test "when a visitor is moved and removed at once, both slots end up empty" {
+  with_history(meg => race_move_and_removal(meg))
+}
+
+// This is shorter than the test above, so it's tried in many more orders.
+test "a move can't escape a removal in a gym with no history either" {
+  with_server(() => race_move_and_removal(log_in("meg")))
 }
 
 test "when attendance is recorded during a removal, it counts once and the name stays erased" {
