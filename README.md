@@ -153,8 +153,9 @@ right, save one, and upcoming tours will also take whatever was changed while it
 
 ## What's proved, and what isn't
 
-The proofs take the server library's word for what it saves and for who is calling. They're about
-calls that return, and don't rule out a panic, which fails its request and saves nothing.
+The proofs take the server library's word for what it saves, for who is calling, and that a new id
+sorts after the earlier ones. They don't rule out a panic, which fails its request and saves
+nothing.
 
 ### Proved for every route
 
@@ -168,8 +169,9 @@ about changes, so they say nothing of data that was saved some other way.
 - Every change moves each category's figures by exactly the appointments that it records or
   corrects. A completed appointment is never deleted, cleared or moved to another category. So each
   counts once.
-- A tour that has begun keeps its time, its guides, its bookings and their categories. Until its
-  first attendance is recorded, that goes by the machine's clock.
+- A tour that has begun keeps its time, its guides, its bookings and their categories, though a
+  removal can erase a name and a contact. Until its first attendance is recorded, the machine's
+  clock says whether it has begun.
 - A slot that has bookings keeps its time, and isn't removed.
 - A tour that has any attendance has a saved prediction. It's made once the tour has begun, from the
   figures before that attendance, and is never changed or removed.
@@ -177,44 +179,43 @@ about changes, so they say nothing of data that was saved some other way.
 
 ### Proved of the calculations
 
+These are about the functions that do the work. That a route gives them what was sent, and replies
+with their answer, is only tested.
+
 - A category with too little history has a turnout of 100%. Overbooking a slot with only such
   visitors has a risk of 100%, so no lower limit allows it.
-- With enough history, a category's turnout is the share who came, rounded up, and counting at least
-  one. Before a tour, a booking that isn't reconfirmed gets the higher of that and the turnout of
-  everyone who booked as far ahead.
+- With enough history, a category's turnout is the share who came, rounded up. If nobody came, it's
+  as if one had. Before a tour, a booking that isn't reconfirmed gets the higher of that and the
+  turnout of everyone who booked as far ahead.
 - A slot's risk is that of its own bookings, each counted once at those turnouts, and its own
   guides. It's never below the exact chance that too many arrive, and is at most a billionth per
   visitor above it.
-- A prediction has such a risk too, with each visitor at their own category's turnout. It holds
-  those turnouts and the limit, which come from the figures and the policy kept for that tour.
-- The step that keeps those leaves them alone for each tour that has begun by the time of a change,
-  whatever the change does. It gives each later tour the ones that the change leaves. No route edits
-  what's kept.
+- A tour's predicted risk is just as exact, with each visitor at their own category's turnout. Its
+  turnouts and its limit come from the figures and the policy that are kept for that tour.
+- A change leaves those alone for each tour whose start the clock has reached, and brings them up to
+  date for each later one. So with the clock set back, it can alter the prediction of a tour that
+  has really begun, if that has no attendance yet. That every change takes this step is only tested.
 - A slot is `open`, and accepts a booking, exactly when it hasn't begun, has a guide and under 500
-  bookings, and would still be within the limit. For the booking, that supposes that its id sorts
-  after the slot's others, as the library says that new ids do. The other statuses are proved too.
+  bookings, and would still be within the limit. The other statuses are proved too.
 - A new booking holds the visitor that it was given, and isn't reconfirmed. Attendance is accepted
   exactly when the booking exists and its tour has begun, and is recorded as given. Neither changes
   another booking.
-- A move is accepted exactly when the booking exists, its tour hasn't begun, and it's to another slot
-  that's open, supposing the same of its id. It removes the old booking, adds a new one for the same
-  visitor, and changes no other.
-- A removal deletes each booking with that contact whose tour hasn't begun, erases just the name and
-  the contact from the rest, and returns how many there were in all. It leaves no booking with that
-  contact, and changes no other booking, no slot and no figure.
+- A move is accepted exactly when the booking exists, its tour hasn't begun, and it's to another
+  slot that's open. It removes the old booking, adds a new one for the same visitor, and changes no
+  other.
+- A removal deletes each upcoming booking whose contact matches, erases just the name and the
+  contact from the other matches, and returns how many there were in all. It leaves no match, and
+  changes no other booking, no slot and no figure. Which contacts match is only tested, so it isn't
+  proved that other people's bookings are spared.
 - `guides_needed` is the fewest that bring the slot's calculated risk within the limit, and is null
   only if 100 wouldn't.
-- Given each visitor's turnout and who is kept, a plan's choice has nobody who is kept. It brings the
-  calculated risk within the limit, or else has everyone else. No choice from the tops of the two
-  rankings that would do is shorter, or as short with fewer who have reconfirmed. `risk_after` is
-  the calculated risk of those who aren't chosen.
-- The count of a slot's places that a plan offers from is how many newcomers in a row would fit, up
-  to the number that are still wanted.
+- A plan chooses nobody who is kept. It takes the fewest from the tops of the two rankings that
+  bring the calculated risk within the limit, and of those choices, the one with the fewest who have
+  reconfirmed. If none would do, it takes everyone who isn't kept. The risk of those who stay, and
+  how many more bookings a later slot would accept, are calculated rightly too. Putting these parts
+  together into the plan that staff see is only tested.
 - Adding a tour to the report moves each total, and each category's row, by that tour's own amount.
   One that's only partly recorded is just counted as waiting.
-
-These proofs stop at the functions that the handlers call. That a handler passes on what was sent,
-and replies with what it got, is only tested.
 
 ### Proved of the routes
 
@@ -228,13 +229,13 @@ and replies with what it got, is only tested.
   runs of random requests.
 - That every change goes through the step that keeps a tour's figures and policy, with the right
   time, and that they survive a restart. Also that old data opens, with its predictions.
-- That a plan works as a whole: that its choice is given the slot's own visitors, that it offers the
-  earliest slots, and that its moves are accepted and leave `risk_after`. Random plans are compared
-  with the model and carried out. A script carries out one for 500 bookings and 200 later slots,
-  which has to be made in under two seconds.
+- That a plan works as a whole: that it chooses from the slot's own visitors and follows `keep`,
+  that it offers the earliest slots, and that its moves are accepted and leave `risk_after`. Random
+  plans are compared with the model and carried out. A script carries out one for 500 bookings and
+  200 later slots, which has to be made in under two seconds.
 - What a search finds, its order and its pages.
-- Which spellings of a contact count as the same in a removal. Also that a removal happens wholly or
-  not at all, whatever fails, and that the details leave the stored files within two days.
+- That a removal matches the whole contact, in any case, and no other. Also that it happens wholly
+  or not at all, whatever fails, and that the details leave the stored files within two days.
 - That `GET /slots` applies all of its filters together.
 - That the report starts from zero, and adds each tour that has begun in its period once.
 - That reconfirming, canceling and the manager's changes are accepted and saved as sent, and which
