@@ -8,6 +8,7 @@ import ./gym {
   add_slot, add_visitor, hire, id_of, is_refused, log_in, post_booking, post_move, post_removal,
   put_attendance, reconfirm, same_day_figures, texts_at, with_history, with_server,
 }
+import ./main
 
 with scenarios
 
@@ -54,6 +55,57 @@ test "the whole contact has to match, in any case, and names play no part" {
     expect removed(meg, "ÉMILE@EXAMPLE.COM") == 2
     others = [1, 2, 4].map(i => before.json_at("bookings.{i}"))
     expect meg.get("{a}/bookings").json_at("bookings") == "[{others.join(",")}]"
+  })
+}
+
+// Removes Ann, who is in `a` five times before Bo, and in `b` once. Only `a` has begun.
+fn expect_ann_to_go(meg: TestClient, a: Str, b: Str) {
+  expect listed(meg, a, "contact") == ways_to_type + ["5550100"]
+  expect removed(meg, each("555 0100", "\t555 0100\u{200b}")) == 6
+  expect listed(meg, a, "name") == List<Text>.filled(5, "(removed)") + ["Bo"]
+  expect listed(meg, b, "name") == []
+}
+
+const ways_to_type: List<Text> = [
+  "555 0100 ",
+  " 555 0100",
+  "555\u{a0}0100",
+  "555  0100",
+  "\u{202a}555 0100\u{202c}",
+]
+
+test "stray spaces and invisible marks don't hide a contact from a removal" {
+  with_history(meg => {
+    (a, b) = (add_slot(meg, 2h, 6), add_slot(meg, 3h, 1))
+    for contact in ways_to_type { _ = add_visitor(meg, a, "Ann", contact) }
+    _ = add_visitor(meg, a, "Bo", "5550100")
+    _ = add_visitor(meg, b, "Ann", "555 0100")
+    move_clock(2h)
+    expect_ann_to_go(meg, a, b)
+  })
+}
+
+// This has the bookings of the test above, at 11:00 and 12:00 on a scene's first day. It was saved
+// in January 2027, in the layout of saved/0003.
+const old_contacts = embed "../test/old_contacts/"
+
+test "nor do they in old data" {
+  scenarios.run(main.main, autostart: false, scene: () => {
+    for (name, contents) in old_contacts { scenarios.write_file("data/{name}", contents) }
+    start(["MANAGER_NAME=max", "MANAGER_PASSWORD=max password"])
+    manager = log_in("max")
+    slots = texts_at(manager.get("/slots"), "slots", "id")
+    move_clock(2h)
+    expect_ann_to_go(manager, "/slots/{slots[0]}", "/slots/{slots[1]}")
+  })
+}
+
+test "a removal with nothing left to compare is refused" {
+  with_server(() => {
+    meg = log_in("meg")
+    for contact in ["\u{200b}", "\u{202a}\u{202c}", " \u{ad} \u{3164}"] {
+      expect is_refused(post_removal(meg, contact), 400, "bad_request")
+    }
   })
 }
 

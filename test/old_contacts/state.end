@@ -1,0 +1,2 @@
+
+965573390 6383 16 2 4041
