@@ -1,5 +1,7 @@
 // These tests break each rule in `State.rules` on purpose. The routes never do, so nothing else
 // would notice if a rule were weakened or removed.
+import random
+import ./typing { retyped_contact }
 
 // Returns the name of the rule that this edit breaks, or "" if it's allowed.
 fn broken_rule(
@@ -218,4 +220,50 @@ test "bookings are found by their whole contact, in any case and however its acc
   expect state.keys_with_contact("STRAUSS") == [("slot 5", "a")]
   expect state.keys_with_contact(longest) == [("slot 6", "a")]
   expect state.keys_with_contact("") == []
+}
+
+// Each booking is alone in a slot, whose id is its position in `contacts`.
+fn gym_with(contacts: [Text]) -> State {
+  var state = State {}
+  for i, contact in contacts {
+    visitor = Visitor { name: "Vic", contact }
+    state.bookings.insert((i.zero_pad(6), "a"), Booking { ..booking(), visitor })
+  }
+
+  state
+}
+
+fn positions_with(state: State, contact: Str) -> List<Int> {
+  state.keys_with_contact(contact).map(key => key.0.to_int() else panic("that's a position"))
+}
+
+// No two of these are the same contact, though some look it. The first is no contact at all.
+const look_alikes: List<Text> = [
+  "",
+  "555 0100",
+  "5550100",
+  "55 50100",
+  "555 01 00",
+  "555 010",
+  "555-0100",
+  "555\u{1f}0100",
+  "555\u{2800}0100",
+  "５５５ 0100",
+  "zoë",
+  "zoe",
+  "zoe \u{308}",
+  "o'neil",
+  "o’neil",
+  "ali",
+  "alı",
+]
+
+test "however contacts were typed, one finds all that are the same and no other" (seed: u64) {
+  var rng = random.new(seed)
+  meant = List.filled_by(40, _ => rng.below(look_alikes.size))
+  state = gym_with(meant.map(which => retyped_contact(look_alikes[which], edit rng)))
+  for which, contact in look_alikes {
+    same = List.filled_by(meant.size, i => i).filter(i => meant[i] == which and contact != "")
+    expect positions_with(state, retyped_contact(contact, edit rng)) == same
+  }
 }
