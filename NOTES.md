@@ -32,7 +32,8 @@
 14. A plan works: made in order at that moment, every move that it offers is accepted, and once all
     those listed have left, the slot's risk is `risk_after`.
 15. After a removal, no list of bookings, search or plan shows the name or the contact from any
-    booking that had that contact.
+    booking that had that contact. It reaches every booking whose contact differs only in the ways
+    that README.md allows.
 16. A removal doesn't remove or change anybody else's booking.
 17. A removal happens wholly or not at all, even after a crash.
 
@@ -65,8 +66,8 @@
 - A search looks for its text as given, spaces included, in the name or in the contact. Accents
   count, so "emile" doesn't find "Émile", but not whether one was typed as one character or two.
   Case follows Unicode's default rules, so "STRAUSS" finds "Strauß".
-- A removal compares whole contacts as a search compares text, so spaces count, even at the ends. A
-  booking that it deletes counts as canceled.
+- A booking that a removal deletes counts as canceled.
+- A contact that has only white space and invisible marks counts as no contact.
 - If a clock that was fast made a tour seem begun at a removal, its `(removed)` booking holds a place
   once the clock is put right, until staff cancel it.
 - A move's old booking counts as canceled. A body with no `to` gets 400 before any other refusal.

@@ -119,9 +119,16 @@ When someone asks you to get rid of their name and number, send their contact:
     api /bookings/remove --json '{"contact":"555 0100"}'    # {"removed":1}
 
 That covers every booking with that contact, in any slot and under any name, and can't be undone.
-The whole contact has to match. Case doesn't count, but accents and spaces do, so if they also gave
-"5550100" or an email address, send each. Their upcoming bookings are canceled, and those places can
-be booked at once. Nobody is barred, so the same contact can be booked again.
+Their upcoming bookings are canceled, and those places can be booked at once. Nobody is barred, so
+the same contact can be booked again.
+
+The whole contact has to match, so if they also gave "5550100" or an email address, send each.
+Details are stored and shown as they were typed, but in comparing them:
+
+- Invisible marks (Unicode's default ignorable characters) are ignored. Then each run of white space
+  counts as one space, and as nothing at either end. If that leaves nothing, the removal gets 400.
+- Case doesn't count.
+- Accents count, but not whether one was typed as one character or two.
 
 What's left afterwards:
 

@@ -3,6 +3,7 @@ import json { Json }
 import server/http { Request, Response }
 import server/verbs { Verbs }
 import ./accounts { Employee }
+import ./spelling
 import ./state { Booking, Contact, database, has_contact, State, Visitor }
 
 pub fn add_routes(edit router: http.Router<Text>) {
@@ -67,7 +68,7 @@ fn remove_contact(edit state: State, contact: Str, now: Moment) -> Size {
   keys.size
 }
 
-type GivenContact = Contact where not it.is_blank()
+type GivenContact = Contact where spelling.has_content(it)
 
 data Wanted is Json { contact: GivenContact }
 data Removal is Json { removed: Int }

@@ -5,7 +5,8 @@ import server/verbs { Verbs }
 import ./accounts { Employee }
 import ./bookings { PlacedBooking }
 import ./slots { PageSize }
-import ./state { database, folded, State, Visitor }
+import ./spelling { folded }
+import ./state { database, State, Visitor }
 
 pub fn add_routes(edit router: http.Router<Text>) { router.read("GET /bookings", list) }
 

@@ -1,12 +1,12 @@
 // The stored data, and the rules that every change to it has to pass.
 part state_proofs
 
-import unicode
 import server/saved_state { Tx }
 import server/store
 import ./basis
 import ./overbooking
 import ./risk { Chance }
+import ./spelling
 import ./turnout { Category, MinHistory, Tally }
 
 // Staff have role 0, and anyone with this role or a higher one is a manager.
@@ -42,10 +42,6 @@ pub type Contact = Text where it.char_count() <= 300
 
 pub data Visitor { name: Name, contact: Contact }
 
-// Returns text that's the same in any case, and however its accents were typed. Unlike
-// `unicode.name_key` it keeps spaces at the ends, so that "Ann " doesn't find Joanna.
-pub fn folded(text: Str) -> Text { unicode.nfc(unicode.fold_full(unicode.nfd(text))) }
-
 // A booking is a completed appointment once `attended` says whether the visitor came.
 pub data Booking { visitor: Visitor, booked_at: Moment, category: Category, attended: Bool? = none }
 
@@ -54,7 +50,8 @@ pub data BookingIndexes { contact: store.Index<Text> }
 pub BookingIndexes is store.Indexes<(Text, Text), Booking> {
   // Bookings are kept for good, so a removal can't read them all while other changes wait for it.
   fn add_keys(edit self, _key: (Text, Text), booking: Booking) {
-    if not booking.visitor.contact.is_empty() { @contact.add(folded(booking.visitor.contact)) }
+    contact = spelling.key(booking.visitor.contact)
+    if not contact.is_empty() { @contact.add(contact) }
   }
 }
 
@@ -124,7 +121,9 @@ pub fn State.bookings_in(self, slot_id: Str) -> List<Booking> {
 }
 
 pub spec fn has_contact(booking: Booking?, contact: Str) -> Bool {
-  booking is some(it) and it.visitor.contact != "" and folded(it.visitor.contact) == folded(contact)
+  booking is some(it)
+    and spelling.key(contact) != ""
+    and spelling.key(it.visitor.contact) == spelling.key(contact)
 }
 
 // Returns the keys of the bookings that have this whole contact, in any slot.
@@ -136,7 +135,7 @@ pub fn State.keys_with_contact(self, contact: Str) -> List<(Text, Text)> {
 
   claim result.size == @bookings.entries().count(row => has_contact(row.1, contact))
 
-  keys = @bookings.all_with_key(it => it.contact, folded(contact)).keys()
+  keys = @bookings.all_with_key(it => it.contact, spelling.key(contact)).keys()
   spec stored = @bookings.entries().filter(row => has_contact(row.1, contact))
   prove every key: (Text, Text) { keys.has(key) == has_contact(@bookings.row(key), contact) }
   proof same_members_sorted(keys, stored.map(row => row.0), (a, b) => a < b)

@@ -216,7 +216,7 @@ test "bookings are found by their whole contact, in any case and however its acc
     state.bookings.insert(("slot {i}", "a"), Booking { ..booking(), visitor })
   }
 
-  expect state.keys_with_contact("zoË") == [("slot 0", "a"), ("slot 1", "a")]
+  expect state.keys_with_contact("zoË") == [("slot 0", "a"), ("slot 1", "a"), ("slot 3", "a")]
   expect state.keys_with_contact("STRAUSS") == [("slot 5", "a")]
   expect state.keys_with_contact(longest) == [("slot 6", "a")]
   expect state.keys_with_contact("") == []

@@ -29,7 +29,10 @@ pub fn retyped(text: Str, edit rng: random.Rng) -> Text {
 
 fn invisible_marks(edit rng: random.Rng) -> Text {
   var marks = ""
-  while rng.chance(0.2) { marks.push_char(draw("Default_Ignorable_Code_Point", edit rng)) }
+  while rng.chance(0.2) {
+    marks.push_char(draw("Default_Ignorable_Code_Point", edit rng))
+  }
+
   marks
 }
 
