@@ -58,6 +58,21 @@ test "the whole contact has to match, in any case, and names play no part" {
   })
 }
 
+test "a removal spares someone whose contact doesn't match letter for letter" {
+  with_history(meg => {
+    a = add_slot(meg, 2h, 3)
+    for contact in ["groß@example.de", "gross@example.de", "yılmaz@x.tr"] {
+      _ = add_visitor(meg, a, "Vic", contact)
+    }
+
+    expect removed(meg, "GROSS@EXAMPLE.DE") == 1
+    expect listed(meg, a, "contact") == ["groß@example.de", "yılmaz@x.tr"]
+    expect removed(meg, "YILMAZ@X.TR") == 0
+    expect removed(meg, "GRO\u{1e9e}@EXAMPLE.DE") == 1
+    expect listed(meg, a, "contact") == ["yılmaz@x.tr"]
+  })
+}
+
 // Removes Ann, who is in `a` five times before Bo, and in `b` once. Only `a` has begun.
 fn expect_ann_to_go(meg: TestClient, a: Str, b: Str) {
   expect listed(meg, a, "contact") == ways_to_type + ["5550100"]
