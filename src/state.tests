@@ -1,6 +1,7 @@
 // These tests break each rule in `State.rules` on purpose. The routes never do, so nothing else
 // would notice if a rule were weakened or removed.
 import random
+import unicode
 import ./typing { retyped_contact }
 
 // Returns the name of the rule that this edit breaks, or "" if it's allowed.
@@ -265,5 +266,32 @@ test "however contacts were typed, one finds all that are the same and no other"
   for which, contact in look_alikes {
     same = List.filled_by(meant.size, i => i).filter(i => meant[i] == which and contact != "")
     expect positions_with(state, retyped_contact(contact, edit rng)) == same
+  }
+}
+
+// Returns every letter that has another case, as the one character that it's usually typed as.
+fn cased_letters() -> List<Char> {
+  var letters = List<Char>()
+  for code in 0..=0x1ffff {
+    c = Char.of(u32(code)) else continue
+    has_cases = unicode.upper("{c}") != "{c}" or unicode.lower("{c}") != "{c}"
+    if has_cases and unicode.is_letter(c) and unicode.nfc("{c}") == "{c}" { letters.push(c) }
+  }
+
+  letters
+}
+
+test "in every alphabet, a letter finds its other cases, and never another letter or several" {
+  letters = cased_letters()
+  spelled_out = letters
+    .flat_map(c => [unicode.upper("{c}"), unicode.fold_full("{c}")])
+    .filter(text => text.char_list().count(c => unicode.is_letter(c)) > 1)
+  expect spelled_out.has("ss") and letters.has('ß')
+
+  state = gym_with(letters.map(c => "{c}") + spelled_out)
+  var cases = Map<Char, List<Int>>()
+  for i, c in letters { cases.get_or_insert(unicode.fold_char(c), []).push(i) }
+  for c in letters {
+    expect (c, positions_with(state, "{c}")) == (c, cases[unicode.fold_char(c)])
   }
 }
