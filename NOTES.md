@@ -34,7 +34,8 @@
 15. After a removal, no list of bookings, search or plan shows the name or the contact from any
     booking that had that contact. It reaches every booking whose contact differs only in the ways
     that README.md allows.
-16. A removal doesn't remove or change anybody else's booking.
+16. A removal doesn't remove or change anybody else's booking, which is one whose contact differs
+    in any other way.
 17. A removal happens wholly or not at all, even after a crash.
 
 ## Other rules
@@ -68,6 +69,7 @@
   Case follows Unicode's default rules, so "STRAUSS" finds "Strauß".
 - A booking that a removal deletes counts as canceled.
 - A contact that has only white space and invisible marks counts as no contact.
+- In a contact, the Greek iota below a letter is an accent, so "ᾳ" doesn't match "αι".
 - If a clock that was fast made a tour seem begun at a removal, its `(removed)` booking holds a place
   once the clock is put right, until staff cancel it.
 - A move's old booking counts as canceled. A body with no `to` gets 400 before any other refusal.

@@ -127,7 +127,8 @@ Details are stored and shown as they were typed, but in comparing them:
 
 - Invisible marks (Unicode's default ignorable characters) are ignored. Then each run of white space
   counts as one space, and as nothing at either end. If that leaves nothing, the removal gets 400.
-- Case doesn't count.
+- Case doesn't count, one letter for one letter, by Unicode's simple folding. So "ß" doesn't match
+  "SS", nor "ı" "I".
 - Accents count, but not whether one was typed as one character or two.
 
 What's left afterwards:

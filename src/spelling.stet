@@ -19,7 +19,12 @@ fn visible(text: Str) -> Text {
 pub fn has_content(text: Str) -> Bool { not visible(text).is_blank() }
 
 // Two contacts are the same just if this returns the same for both. It's empty for no contact.
-pub fn key(text: Str) -> Text { folded(visible(text).trim()) }
+pub fn key(text: Str) -> Text {
+  // This accent would fold to a letter of its own, so that "ᾳ" matched "αι".
+  iota_below = "\u{345}"
+  decomposed = unicode.nfd(visible(text).trim())
+  unicode.nfc(decomposed.split_text(iota_below).map(unicode.fold_simple).join(iota_below))
+}
 
 // Returns text that's the same in any case, and however its accents were typed. Unlike
 // `unicode.name_key` it keeps spaces at the ends, so that "Ann " doesn't find Joanna.

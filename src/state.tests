@@ -218,7 +218,8 @@ test "bookings are found by their whole contact, in any case and however its acc
   }
 
   expect state.keys_with_contact("zoË") == [("slot 0", "a"), ("slot 1", "a"), ("slot 3", "a")]
-  expect state.keys_with_contact("STRAUSS") == [("slot 5", "a")]
+  expect state.keys_with_contact("STRAUß") == [("slot 5", "a")]
+  expect state.keys_with_contact("STRAUSS") == []
   expect state.keys_with_contact(longest) == [("slot 6", "a")]
   expect state.keys_with_contact("") == []
 }
