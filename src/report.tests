@@ -1,7 +1,8 @@
 import time
 import server/scenarios { TestClient, move_clock }
 import ./gym {
-  add_booking, add_slot, hire, log_in, put_attendance, reconfirm, run_tour, with_server,
+  add_booking, add_slot, hire, log_in, put_attendance, reconfirm, run_tour, with_history,
+  with_server,
 }
 
 with scenarios
@@ -57,6 +58,34 @@ test "the report leaves out tours that are empty, still to come or only partly r
     expect report.int_at("categories.0.appointments") == 0 and report.int_at("idle_guides") == 0
     expect hire(meg, "sam").get("/report").status() == 403
   })
+}
+
+test "an overflow shows as soon as it's known, and moves over once its tour is fully recorded" {
+  with_history(meg => {
+    expect meg.patch("/policy", `{"max_risk":0.7}`).status() == 200
+    (a, b) = (add_slot(meg, 2h, 1), add_slot(meg, 3h, 1))
+    in_a = List.filled_by(4, _ => add_booking(meg, a))
+    in_b = List.filled_by(2, _ => add_booking(meg, b))
+    move_clock(3h)
+    for booking in in_a[..3] + in_b[..1] {
+      expect put_attendance(meg, booking, true).status() == 200
+    }
+
+    expect counts_from(meg, a) == ([0, 0, 0], [2, 1, 2])
+    expect counts_from(meg, b) == ([0, 0, 0], [1, 0, 0])
+    expect put_attendance(meg, in_a[3], false).status() == 200
+    expect counts_from(meg, a) == ([1, 1, 2], [1, 0, 0])
+  })
+}
+
+// Returns the tours, overflows and unattended visitors from a slot's start on: first of the tours
+// that are fully recorded, and then of the others.
+fn counts_from(manager: TestClient, slot: Str) -> (List<Int>, List<Int>) {
+  report = manager.get("/report?from={manager.get(slot).text_at("starts")}")
+  (
+    ["tours", "actual_overflows", "unattended_visitors"].map(field => report.int_at(field)),
+    ["tours", "overflows", "unattended"].map(field => report.int_at("{field}_awaiting_attendance")),
+  )
 }
 
 test "the report adds up tours that are under, exactly at and over the limit" {
