@@ -279,6 +279,11 @@ fn Model.expect_same_report(self, meg: TestClient, from: Moment, before: Moment)
   expect report.int_at("unattended_visitors") == excesses.sum(excess => max(excess, 0))
   expect report.int_at("idle_guides") == excesses.sum(excess => max(-excess, 0))
 
+  awaited = begun.filter(tour => not @is_recorded(tour))
+  so_far = awaited.map(tour => @arrivals(tour) - @tours[tour].guides)
+  expect report.int_at("overflows_awaiting_attendance") == so_far.count(excess => excess > 0)
+  expect report.int_at("unattended_awaiting_attendance") == so_far.sum(excess => max(excess, 0))
+
   for row in 0..8 {
     alike = @visits.filter(visit => visit.row() == row and compared.has(visit.tour))
     came = alike.count(visit => visit.came == true)

@@ -21,6 +21,8 @@ data CategoryReport is Json {
 type Report {
   tours: Int = 0,
   tours_awaiting_attendance: Int = 0,
+  overflows_awaiting_attendance: Int = 0,
+  unattended_awaiting_attendance: Int = 0,
   tours_over_limit: Int = 0,
   predicted_overflows: Fraction = 0,
   actual_overflows: Int = 0,
@@ -74,7 +76,12 @@ fn Report.add_tour(edit self, slot: Slot, bookings: [Booking]) {
   spec came = bookings.count(booking => booking.attended == true)
   claim @tours_awaiting_attendance == old @tours_awaiting_attendance + one_if(is_awaited)
   claim if not is_compared {
-    self == Report { ..old self, tours_awaiting_attendance: @tours_awaiting_attendance }
+    self == Report {
+      ..old self,
+      tours_awaiting_attendance: @tours_awaiting_attendance,
+      overflows_awaiting_attendance: @overflows_awaiting_attendance,
+      unattended_awaiting_attendance: @unattended_awaiting_attendance,
+    }
   }
 
   claim if is_compared {
@@ -91,6 +98,13 @@ fn Report.add_tour(edit self, slot: Slot, bookings: [Booking]) {
     @unattended_visitors == old @unattended_visitors + came - looked_after
       and @idle_guides == old @idle_guides + slot.guides - looked_after
   }
+
+  // Whatever is still unrecorded, a known overflow counts exactly once, as does each visitor that
+  // it left unattended.
+  claim @actual_overflows + @overflows_awaiting_attendance
+    == old @actual_overflows + old @overflows_awaiting_attendance + one_if(came > slot.guides)
+  claim @unattended_visitors + @unattended_awaiting_attendance
+    == old @unattended_visitors + old @unattended_awaiting_attendance + came - looked_after
 
   claim @categories.size == old @categories.size
   claim if is_compared and slot.prediction is some(saved) {
