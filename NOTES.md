@@ -37,6 +37,8 @@
 16. A removal doesn't remove or change anybody else's booking, which is one whose contact differs
     in any other way.
 17. A removal happens wholly or not at all, even after a crash.
+18. Every tour in the report's period with more recorded arrivals than guides counts exactly once,
+    in `actual_overflows` or in `overflows_awaiting_attendance`.
 
 ## Other rules
 
@@ -83,7 +85,6 @@
   prediction. Their time stands still while the clock makes up a step back of a minute or less.
 - In data from an earlier release, saved predictions stay. A tour there that has begun and has no
   attendance takes that data's figures and policy.
-- The report covers tours that had bookings and are fully recorded. It only counts the others that
-  have begun with bookings, as `tours_awaiting_attendance`.
+- The report leaves out a tour that had no bookings.
 - Each `MANAGER_NAME` is used once, so a restart doesn't reset a manager's password, bring one back
   or promote staff. Staff who forget their password are removed and added again.

@@ -77,6 +77,11 @@ The report sets `predicted_overflows`, which is the sum of the tours' risks, bes
 it sets `predicted_arrivals` beside `actual_arrivals`. It also counts `unattended_visitors`,
 `idle_guides`, and `tours_over_limit`, whose prediction was above the limit.
 
+Those figures cover the `tours` that are fully recorded, so that predictions and outcomes are of the
+same tours. The others that have begun are `tours_awaiting_attendance`. Of these,
+`overflows_awaiting_attendance` counts the ones that already have more recorded arrivals than
+guides, and `unattended_awaiting_attendance` adds up their arrivals beyond their guides.
+
 ## Relieving a slot
 
 When a slot is `over_limit`, ask for its plan, which changes nothing. To go on from the example
@@ -223,7 +228,8 @@ with their answer, is only tested.
   how many more bookings a later slot would accept, are calculated rightly too. Putting these parts
   together into the plan that staff see is only tested.
 - Adding a tour to the report moves each total, and each category's row, by that tour's own amount.
-  One that's only partly recorded is just counted as waiting.
+  One that's only partly recorded moves just the three totals that await attendance. Either way, if
+  more are recorded as having come than it had guides, it counts as an overflow exactly once.
 
 ### Proved of the routes
 

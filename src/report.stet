@@ -112,13 +112,18 @@ fn Report.add_tour(edit self, slot: Slot, bookings: [Booking]) {
   }
 
   if bookings.is_empty() { return }
+  arrived = bookings.count(booking => booking.attended == true)
   if bookings.any(booking => booking.attended is none) {
     @tours_awaiting_attendance += 1
+    if arrived > slot.guides {
+      @overflows_awaiting_attendance += 1
+      @unattended_awaiting_attendance += arrived - slot.guides
+    }
+
     return
   }
 
   prediction = slot.prediction else panic("a tour that has attendance has a prediction")
-  arrived = bookings.count(booking => booking.attended == true)
   @tours += 1
   @predicted_overflows += prediction.risk
   if prediction.risk > prediction.max_risk { @tours_over_limit += 1 }
