@@ -125,6 +125,52 @@ test "a plan passes over a slot with no guides, or one that began before the clo
   })
 }
 
+// Books these names and contacts in a slot with two guides and in a later one with one, and then
+// takes the first slot's guides away. Returns both slots, and the first one's bookings.
+fn strand(meg: TestClient, in_a: [(Str, Str)], in_b: [(Str, Str)]) -> (Text, Text, List<Text>) {
+  (a, b) = (add_slot(meg, 2h, 2), add_slot(meg, 3h, 1))
+  booked = in_a.map(((name, contact)) => add_visitor(meg, a, name, contact))
+  for (name, contact) in in_b { _ = add_visitor(meg, b, name, contact) }
+  set_guides(meg, a, 0)
+  (a, b, booked)
+}
+
+test "a plan passes over a slot that the visitor is already in, and offers its place to the next" {
+  with_history(meg => {
+    (a, b, booked) = strand(meg, [("Bo", "555 0101"), ("Ann", "555 0100")], [("ANN", "555 0100 ")])
+    c = add_slot(meg, 4h, 1)
+    shown = get_plan(meg, a)
+    expect figures(shown) == (0.75, "1", 0.0) and moves(shown) == [("Ann", c), ("Bo", b)]
+    expect post_move(meg, booked[1], c).status() == 201
+    expect post_move(meg, booked[0], b).status() == 201
+  })
+}
+
+test "a visitor who is in the only later slot is offered none, but can be moved there by hand" {
+  with_history(meg => {
+    (a, b, booked) = strand(meg, [("Bo", "555 0101"), ("Ann", "555 0100")], [("ANN", "555 0100 ")])
+    expect moves(get_plan(meg, a)) == [("Ann", ""), ("Bo", b)]
+    expect post_move(meg, booked[1], b).status() == 201
+  })
+}
+
+test "a visitor is only in a slot that has both their name and their contact" {
+  (name, contact) = each(("Cy", "555 0100"), ("Ann", ""), ("Ann", " \u{202a}"))
+  with_history(meg => {
+    (a, b, _) = strand(meg, [("Bo", "555 0101"), ("Ann", contact)], [(name, contact)])
+    c = add_slot(meg, 4h, 1)
+    expect moves(get_plan(meg, a)) == [("Ann", b), ("Bo", c)]
+  })
+}
+
+test "a plan's own moves don't put a visitor in a slot" {
+  with_history(meg => {
+    (a, b, _) = strand(meg, [("Ann", "555 0100"), ("Ann", "555 0100")], [])
+    _ = add_slot(meg, 4h, 1)
+    expect moves(get_plan(meg, a)) == [("Ann", b), ("Ann", b)]
+  })
+}
+
 test "a slot may need from no guides to 100, or more than it can have" {
   with_server(() => {
     meg = log_in("meg")
