@@ -7,6 +7,7 @@ import server/scenarios { Reply, TestClient, move_clock }
 import ./gym {
   id_of, log_in, post_move, post_removal, post_slot, put_attendance, texts_at, with_server,
 }
+import ./typing { retyped_contact }
 
 data Forecast { risk: F64, limit: F64 }
 data Tour { path: Text, starts: Moment, guides: Int, forecast: Forecast? = none }
@@ -15,6 +16,7 @@ data Visit {
   path: Text,
   tour: Int,
   lead: Int,
+  name: Text = "",
   contact: Text = "",
   reconfirmed: Bool = false,
   forecast_chance: F64 = 0.0,
@@ -35,6 +37,7 @@ type Model {
   reopened: Int = 0,
   moved: Int = 0,
   unplaced: Int = 0,
+  passed_over: Int = 0,
   deleted: Int = 0,
   erased: Int = 0,
 }
@@ -141,17 +144,35 @@ fn Model.has_room(self, tour: Int) -> Bool {
   @is_upcoming(tour) and @tours[tour].guides > 0 and @risk(tour, [@newcomer(tour)]) <= @limit
 }
 
+data Person { name: Text, contact: Text }
+
 fn Model.book(edit self, meg: TestClient, tour: Int) {
+  // Several visits share each contact, and some contacts contain others.
+  person = Person { name: "Vic", contact: "{@visits.size % 13}@example.com" }
+  @book_person(meg, tour, person, typed: person)
+}
+
+// Books one of a few people who keep coming back, and whose details are never typed the same way.
+fn Model.book_regular(edit self, meg: TestClient, tour: Int, edit rng: random.Rng) {
+  name: Text = if rng.below(2) == 0 { "Ann Lee" } else { "Zoë" }
+  contact: Text = ["", "555 0100", "555 0100", "zoë@example.com"][rng.below(4)]
+  @book_person(meg, tour, Person { name, contact }, typed: Person {
+    name: retyped_contact(name, edit rng),
+    contact: retyped_contact(contact, edit rng),
+  })
+}
+
+// The model keeps who was meant, and the server only hears what was typed.
+fn Model.book_person(edit self, meg: TestClient, tour: Int, person: Person, typed: Person) {
   path = copy @tours[tour].path
   (visit, has_room) = (@newcomer(tour), @has_room(tour))
   expect (meg.get(path).text_at("status") == "open") == has_room
 
-  // Several visits share each contact, and some contacts contain others.
-  contact = "{@visits.size % 13}@example.com"
-  body = json.object().put("name", "Vic").put("contact", contact).finish()
+  body = json.object().put("name", typed.name).put("contact", typed.contact).finish()
   reply = meg.post("{path}/bookings", body)
   if is_done(reply, has_room) {
-    @visits.push(Visit { ..visit, contact, path: "{path}/bookings/{reply.text_at("id")}" })
+    Person { name, contact } = person
+    @visits.push(Visit { ..visit, name, contact, path: "{path}/bookings/{reply.text_at("id")}" })
     if @risk(tour) > 0.0 { @overbooked += 1 }
   }
 }
@@ -162,8 +183,8 @@ fn Model.move(edit self, meg: TestClient, at: Int, to: Int) {
   if to == from {
     expect reply.status() == 400
   } else if is_done(reply, @is_upcoming(from) and @has_room(to)) {
-    contact = @visits.remove(at).contact
-    @visits.push(Visit { ..visit, contact, path: "{path}/bookings/{reply.text_at("id")}" })
+    Visit { name, contact, .. } = @visits.remove(at)
+    @visits.push(Visit { ..visit, name, contact, path: "{path}/bookings/{reply.text_at("id")}" })
     @moved += 1
   }
 }
@@ -386,10 +407,17 @@ fn Model.to_ask(self, tour: Int, kept: [Text]) -> List<Text> {
   (unsure + sure).map(at => copy @visits[at].path)
 }
 
-fn Model.to_offer(self, tour: Int) -> Int? {
+// Returns the tours that have a visit with this one's name and contact.
+fn Model.tours_holding(self, visit: Visit) -> List<Int> {
+  if visit.contact == "" { return [] }
+  @visits.filter(it => (it.name, it.contact) == (visit.name, visit.contact)).map(it => it.tour)
+}
+
+fn Model.to_offer(self, tour: Int, except: [Int]) -> Int? {
   List
     .filled_by(@tours.size, other => other)
     .filter(other => 0s < @tours[other].starts - @tours[tour].starts <= 168h and @has_room(other))
+    .filter(other => not except.has(other))
     .min_by(other => @tours[other].starts)
 }
 
@@ -405,9 +433,12 @@ fn Model.relieve(edit self, meg: TestClient, tour: Int, kept: [Text]) {
 
   asked = @to_ask(tour, kept)
   expect texts_at(plan, "moves", "booking.id") == asked.map(id_of)
+  as_planned = copy self  // The plan's own moves don't put anyone in a tour.
   for i, booking in asked {
     at = @visits.find_where(visit => visit.path == booking) else panic("that's a visit")
-    if @to_offer(tour) is some(to) {
+    offer = @to_offer(tour, except: as_planned.tours_holding(@visits[at]))
+    if offer != @to_offer(tour, except: []) { @passed_over += 1 }
+    if offer is some(to) {
       expect plan.text_at("moves.{i}.to") == id_of(@tours[to].path)
       expect time.parse(plan.text_at("moves.{i}.to_starts")) == @tours[to].starts
       @move(meg, at, to)
@@ -435,8 +466,11 @@ test "a plan agrees with the model, and works" with scenarios {
       // The sooner of those two often has slots to offer, and the later one seldom does.
       newest = model.tours.size - 1
       tour = if rng.below(4) == 0 { newest } else { newest - 1 }
-      for _ in 0..6 { model.book(meg, tour) }
-      for _ in 0..4 { model.book(meg, max(newest - rng.below(6), 0)) }
+      for _ in 0..6 { model.book_regular(meg, tour, edit rng) }
+      for _ in 0..4 {
+        model.book_regular(meg, max(newest - rng.below(6), 0), edit rng)
+      }
+
       for at in 0..model.visits.size {
         if model.is_upcoming(model.visits[at].tour) and rng.below(4) == 0 {
           model.reconfirm(meg, at, true)
@@ -456,5 +490,6 @@ test "a plan agrees with the model, and works" with scenarios {
     model.expect_same(log_in("meg"), edit rng)
   })
 
-  expect model.moved > 5 and model.unplaced > 0  // Otherwise the run would show very little.
+  // Otherwise the run would show very little.
+  expect model.moved > 5 and model.unplaced > 0 and model.passed_over > 0
 }
