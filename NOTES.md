@@ -39,6 +39,7 @@
 17. A removal happens wholly or not at all, even after a crash.
 18. Every tour in the report's period with more recorded arrivals than guides counts exactly once,
     in `actual_overflows` or in `overflows_awaiting_attendance`.
+19. A plan never offers a visitor a slot that they're already in.
 
 ## Other rules
 

@@ -113,6 +113,10 @@ booking's id, and so does a search:
 - **What they're offered.** It's the earliest later slot, within 168 hours of their own, that would
   accept them once the moves above are made. If there's none, `to` and `to_starts` are null.
   `risk_after` supposes that everyone listed leaves, so move them somewhere else or cancel them.
+- **They're never offered a slot that they're already in,** which is one that has a booking with
+  both their name and their contact, each compared as a removal compares contacts. Its place goes to
+  someone further down. The plan's own moves don't count for this, and someone with no contact is
+  never matched. Staff can still make such a move or booking by hand.
 - **A move is a new booking,** with a new id and a lead from that moment, and isn't reconfirmed. It's
   refused with 404 for an unknown booking or slot, then `same_slot`, then `tour_begun` if their own
   tour has begun, and then as any booking would be. The visitor then stays where they were.

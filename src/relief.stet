@@ -8,7 +8,7 @@ import ./bookings { BookingView }
 import ./choice { Guest }
 import ./overbooking
 import ./risk { Chance }
-import ./state { database, Slot, State }
+import ./state { database, Identity, Slot, State, Visitor }
 
 pub fn add_routes(edit router: http.Router<Text>) {
   router.read("GET /slots/:slot_id/relief", show)
@@ -19,15 +19,32 @@ const max_delay = 168h
 
 data Offer { slot_id: Text, starts: Moment }
 
-// Returns the earliest later place for each of `wanted` visitors, until there are none left. A
-// move is a new booking whoever makes it, so a slot that refuses one visitor refuses the rest.
-fn offers(state: State, own_start: Moment, wanted: Size, now: Moment) -> List<Offer> {
-  var found = List<Offer>()
+// Returns the slots that each visitor is already in. Many may be the same person, who is looked up
+// only once.
+fn slots_held(state: State, visitors: [Visitor]) -> List<Frozen<Set<Text>>> {
+  var known = Map<Identity, Frozen<Set<Text>>>()
+  visitors.map(visitor => {
+    identity = visitor.identity() else return Frozen.of(Set<Text>())
+    copy known.get_or_insert_by(identity, () => Frozen.of(state.slots_holding(identity)))
+  })
+}
+
+// Returns each visitor's earliest later place, if there is one, in a slot that they aren't already
+// in. A move is a new booking whoever makes it, so a slot's places go to the first who can use
+// them.
+fn offers(state: State, own_start: Moment, visitors: [Visitor], now: Moment) -> List<Offer?> {
+  held = slots_held(state, visitors)
+  var found = List<Offer?>.filled(visitors.size, none)
+  var waiting = List.filled_by(visitors.size, at => at)
   for row in state.slots.all_by(it => it.starts).after(own_start).through(own_start + max_delay) {
-    if found.size == wanted { break }
+    if waiting.is_empty() { break }
     (slot_id, slot) = (row.key(), row.value())
-    places = overbooking.places_left(state, slot_id, slot, now, wanted - found.size)
-    found.grow_by(places, Offer { slot_id, starts: slot.starts })
+
+    // Counting places is slow, so it stops at as many as would be taken.
+    takers = waiting.filter(at => not held[at].has(slot_id))
+    places = overbooking.places_left(state, slot_id, slot, now, takers.size)
+    for at in takers[..places] { found[at] = Offer { slot_id, starts: slot.starts } }
+    waiting.retain(at => found[at] is none)
   }
 
   found
@@ -51,10 +68,10 @@ fn plan(state: State, slot_id: Str, kept: Set<Text>, clock: Moment) -> Plan {
   })
 
   leaving = choice.leavers(guests, slot.guides, state.policy.max_risk)
-  offered = offers(state, slot.starts, leaving.size, now)
+  offered = offers(state, slot.starts, leaving.map(at => copy rows[at].1.visitor), now)
   moves = List.filled_by(leaving.size, i => {
     ((_, id), booking) = rows[leaving[i]]
-    offer = offered.get(i)
+    offer = offered[i]
     Move { booking: bookings.view(id, booking), to: offer?.slot_id, to_starts: offer?.starts }
   })
 

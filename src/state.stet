@@ -1,6 +1,7 @@
 // The stored data, and the rules that every change to it has to pass.
 part state_proofs
 
+import sha256
 import server/saved_state { Tx }
 import server/store
 import ./basis
@@ -42,16 +43,30 @@ pub type Contact = Text where it.char_count() <= 300
 
 pub data Visitor { name: Name, contact: Contact }
 
+// Stands for a name together with a contact, however they were typed. It's a hash so that an index
+// needn't keep another copy of every booking's details.
+pub type Identity = [u8; 32]
+
+// Someone with no contact can't be told from others of that name, so has no identity.
+pub fn Visitor.identity(self) -> Identity? {
+  contact = spelling.key(@contact)
+  if contact.is_empty() { return none }
+  sha256.sha256("{spelling.key(@name)}\n{contact}")  // No key has a line break.
+}
+
 // A booking is a completed appointment once `attended` says whether the visitor came.
 pub data Booking { visitor: Visitor, booked_at: Moment, category: Category, attended: Bool? = none }
 
-pub data BookingIndexes { contact: store.Index<Text> }
+pub data BookingIndexes { contact: store.Index<Text>, identity: store.Index<Identity> }
 
 pub BookingIndexes is store.Indexes<(Text, Text), Booking> {
   // Bookings are kept for good, so a removal can't read them all while other changes wait for it.
   fn add_keys(edit self, _key: (Text, Text), booking: Booking) {
     contact = spelling.key(booking.visitor.contact)
     if not contact.is_empty() { @contact.add(contact) }
+
+    // Nor has a plan the time to compare the details of everyone in the following week.
+    if booking.visitor.identity() is some(identity) { @identity.add(identity) }
   }
 }
 
@@ -140,6 +155,11 @@ pub fn State.keys_with_contact(self, contact: Str) -> List<(Text, Text)> {
   prove every key: (Text, Text) { keys.has(key) == has_contact(@bookings.row(key), contact) }
   proof same_members_sorted(keys, stored.map(row => row.0), (a, b) => a < b)
   keys
+}
+
+// Returns the ids of the slots in which this visitor has a booking.
+pub fn State.slots_holding(self, identity: Identity) -> Set<Text> {
+  Set.of(@bookings.all_with_key(it => it.identity, identity).keys().map(key => copy key.0))
 }
 
 pub const database = saved_state.Database<State>.new()

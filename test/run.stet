@@ -16,7 +16,7 @@ data Visitor is Json { name: Text, contact: Text }
 data Bookings is Json { bookings: List<Visitor> }
 data Booking is Json { id: Text }
 data Found is Json { bookings: List<Booking>, next: Text? }
-data Move is Json { booking: Booking, to: Text }
+data Move is Json { booking: Booking, to: Text? }
 data Plan is Json { moves: List<Move>, risk_after: F64 }
 data Destination is Json { to: Text }
 data Contact is Json { contact: Text }
@@ -63,6 +63,13 @@ fn search(api: web.Client, text: Str) -> List<Text> {
   }
 }
 
+fn timely_plan(api: web.Client, slot_id: Str) -> Plan {
+  asked = Clock.monotonic()
+  plan = api.get_json<Plan>("/slots/{slot_id}/relief")
+  if Clock.monotonic() - asked >= 2s { panic("the plan took too long") }
+  plan
+}
+
 // Moves all that the full slot's guides can't take to 200 slots in the following week.
 fn relieve(api: web.Client, slot_id: Str, starts: Moment) {
   ids = search(api, "𠮷")
@@ -71,28 +78,35 @@ fn relieve(api: web.Client, slot_id: Str, starts: Moment) {
     patch(api, "/slots/{slot_id}/bookings/{id}", `{"reconfirmed":true}`)
   }
 
-  for later in 1..=200 {
-    _ = api.post_json<Slot>("/slots", json.encode(NewSlot {
-      starts: starts + 50m * later,
-      guides: 2,
-    }))
-  }
+  later_ids = List.filled_by(200, i => {
+    later = NewSlot { starts: starts + 50m * (i + 1), guides: 2 }
+    api.post_json<Slot>("/slots", json.encode(later)).id
+  })
 
   patch(api, "/policy", `{"max_risk":0}`)
   all_kept = api.get_json<Plan>("/slots/{slot_id}/relief?keep={ids.join(",")}")
   if all_kept != (Plan { moves: [], risk_after: 1.0 }) { panic("a kept visitor was listed") }
 
-  asked = Clock.monotonic()
-  plan = api.get_json<Plan>("/slots/{slot_id}/relief")
-  if Clock.monotonic() - asked >= 2s { panic("the plan took too long") }
+  plan = timely_plan(api, slot_id)
   for move in plan.moves {
     path: Url = "/slots/{slot_id}/bookings/{move.booking.id}/move"
-    _ = api.post_json<Booking>(path, json.encode(Destination { to: move.to }))
+    to = move.to else panic("a visitor was offered no place")
+    _ = api.post_json<Booking>(path, json.encode(Destination { to }))
   }
 
   left = api.get_json<Slot>("/slots/{slot_id}")
   if left.booked != most_guides or left.risk != plan.risk_after { panic("the plan didn't work") }
   if search(api, "𠮷").size != most_bookings { panic("a move lost or doubled a booking") }
+
+  // Now every later slot has plenty of room, but the visitor is already in it.
+  for id in later_ids {
+    patch(api, "/slots/{id}", json.object().put("guides", most_guides).finish())
+  }
+
+  patch(api, "/slots/{slot_id}", `{"guides":0}`)
+  if timely_plan(api, slot_id).moves.count(move => move.to is none) != most_guides {
+    panic("the visitor was offered a slot that they're in")
+  }
 }
 
 fn main() {
