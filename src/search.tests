@@ -74,6 +74,40 @@ test "a search ignores case and how an accent was typed, but not accents or spac
   })
 }
 
+test "a search finds names with any apostrophe, a Turkish i or a no-break space, as they were typed" {
+  with_server(() => {
+    meg = log_in("meg")
+    slot = add_slot(meg, 2h, 6)
+    for name in ["O’Brien", "D'Arcy", "Yılmaz", "İbrahim", "Strauß", "Ann\u{a0}Lee"] {
+      _ = add_visitor(meg, slot, name)
+    }
+
+    for (text, name) in [
+      ("o'brien", "O’Brien"),
+      ("D’ARCY", "D'Arcy"),
+      ("YILMAZ", "Yılmaz"),
+      ("yilmaz", "Yılmaz"),
+      ("ibrahim", "İbrahim"),
+      ("İBRAHİM", "İbrahim"),
+      ("STRAUSS", "Strauß"),
+      ("ann lee", "Ann\u{a0}Lee"),
+    ] {
+      expect names(search_for(meg, text)) == [name]
+    }
+
+    for text in ["obrien", "Lee "] { expect names(search_for(meg, text)) == [] }
+  })
+}
+
+test "a search that's blank without its invisible marks is refused" {
+  with_server(() => {
+    meg = log_in("meg")
+    for text in ["\u{200b}", "\u{202a}\u{202c}", " \u{ad} \u{3164}"] {
+      expect search_for(meg, text).status() == 400
+    }
+  })
+}
+
 test "the next page skips nobody, even if the last one's booking and slot have gone" {
   with_server(() => {
     meg = log_in("meg")
