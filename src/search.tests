@@ -1,5 +1,7 @@
+import random
 import server/scenarios { Reply, TestClient, anonymous, move_clock }
 import ./gym { add_slot, add_visitor, hire, id_of, log_in, put_attendance, texts_at, with_server }
+import ./typing { retyped }
 
 with scenarios
 
@@ -154,4 +156,51 @@ test "if the clock is set back, a search still leaves out a tour that has attend
     move_clock(-2h)
     expect names(search_for(meg, "ann")) == ["Anna"]
   })
+}
+
+// Each row has the ways to type what a search takes for one character. No two rows are the same.
+const alphabet: List<List<Text>> = [
+  [" "],
+  ["'", "‘", "’", "ʼ"],
+  ["`"],
+  ["i", "I", "ı", "İ"],
+  ["í", "Í", "ı\u{301}", "İ\u{301}"],
+  ["ị", "Ị", "İ\u{323}"],
+  ["z", "Z"],
+  ["ż", "Ż"],
+]
+
+// Draws some rows of the alphabet. A run of spaces would count as one, so there's none.
+fn draw_rows(most: Int, edit rng: random.Rng) -> List<Int> {
+  var rows = List.filled_by(rng.between(1, most), _ => rng.below(alphabet.size))
+  rows.dedup()
+  if rows == [0] { draw_rows(most, edit rng) } else { rows }
+}
+
+fn type_rows(rows: [Int], edit rng: random.Rng) -> Text {
+  retyped(rows.map(row => copy alphabet[row][rng.below(alphabet[row].size)]).join(""), edit rng)
+}
+
+test "however a name, a contact and a search are typed, it finds just those that contain it" {
+  var rng = random.new(each(1, 2, 3))
+  with_server(() => {
+    meg = log_in("meg")
+    slot = add_slot(meg, 1h, 30)
+    meant = List.filled_by(30, _ => [draw_rows(6, edit rng), draw_rows(6, edit rng)])
+    typed = meant.map(details => details.map(rows => type_rows(rows, edit rng)))
+    ids = typed.map(details => id_of(add_visitor(meg, slot, details[0], details[1])))
+    for _ in 0..100 {
+      wanted = draw_rows(3, edit rng)
+      var expected = List<Text>()
+      for i, details in meant {
+        if details.any(rows => has_run(rows, wanted)) { expected.push(ids[i]) }
+      }
+
+      expect texts_at(search_for(meg, type_rows(wanted, edit rng)), "bookings", "id") == expected
+    }
+  })
+}
+
+fn has_run(rows: [Int], run: [Int]) -> Bool {
+  rows.size >= run.size and (rows[..run.size] == run or has_run(rows[1..], run))
 }
