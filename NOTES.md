@@ -67,9 +67,12 @@
   moment.
 - A slot with no guides takes no bookings at any limit. No slot takes more than 500.
 - A `cursor` that the server didn't give gets the first page of slots, or of a search.
-- A search looks for its text as given, spaces included, in the name or in the contact. Accents
-  count, so "emile" doesn't find "Émile", but not whether one was typed as one character or two.
-  Case follows Unicode's default rules, so "STRAUSS" finds "Strauß".
+- A search looks for its text in the name or in the contact. Accents count, so "emile" doesn't find
+  "Émile", but not whether one was typed as one character or two. Case follows Unicode's default
+  rules, so "STRAUSS" finds "Strauß", except that i, I, ı and İ are one letter. The apostrophes
+  ', ‘, ’ and ʼ are one character.
+- A search treats invisible marks and white space as a removal does, except that a space at either
+  end counts. One that's blank without its invisible marks gets 400.
 - A booking that a removal deletes counts as canceled.
 - A contact that has only white space and invisible marks counts as no contact.
 - In a contact, the Greek iota below a letter is an accent, so "ᾳ" doesn't match "αι".

@@ -5,13 +5,14 @@ import server/verbs { Verbs }
 import ./accounts { Employee }
 import ./bookings { PlacedBooking }
 import ./slots { PageSize }
-import ./spelling { folded }
+import ./spelling { searchable }
 import ./state { database, State, Visitor }
 
 pub fn add_routes(edit router: http.Router<Text>) { router.read("GET /bookings", list) }
 
-fn matches(visitor: Visitor, folded_search: Str) -> Bool {
-  folded(visitor.name).contains(folded_search) or folded(visitor.contact).contains(folded_search)
+// `search` is already in its searchable form.
+fn matches(visitor: Visitor, search: Str) -> Bool {
+  searchable(visitor.name).contains(search) or searchable(visitor.contact).contains(search)
 }
 
 // Where a page ended. It doesn't need that booking or its slot to be there still.
@@ -26,7 +27,7 @@ fn parse_cursor(text: Str) -> Cursor? {
   Cursor { starts: try Moment.checked_from_micros(try micros.to_int()), booking_id }
 }
 
-type SearchText = Text where not it.is_blank()
+type SearchText = Text where spelling.has_content(it)
 
 data Wanted is http.Query { search: SearchText, cursor: Text = "", limit: PageSize = 50 }
 
@@ -34,7 +35,7 @@ data Found { bookings: List<PlacedBooking>, next: Text? }
 Found is Json { writes_null = true }
 
 fn find(state: State, wanted: Wanted, now: Moment) -> Found {
-  search = folded(wanted.search)
+  search = searchable(wanted.search)
   after = parse_cursor(wanted.cursor) else Cursor { starts: now, booking_id: "" }
   var found = List<PlacedBooking>(), last = ""
   for slot_row in state.slots_between(max(after.starts, now), none) {

@@ -26,6 +26,20 @@ pub fn key(text: Str) -> Text {
   unicode.nfc(decomposed.split_text(iota_below).map(unicode.fold_simple).join(iota_below))
 }
 
-// Returns text that's the same in any case, and however its accents were typed. Unlike
-// `unicode.name_key` it keeps spaces at the ends, so that "Ann " doesn't find Joanna.
-pub fn folded(text: Str) -> Text { unicode.nfc(unicode.fold_full(unicode.nfd(text))) }
+// A search finds a text if this form of the text contains this form of the search. It treats more
+// as the same than `key` does, but keeps spaces at the ends, so that "Ann " doesn't find Joanna.
+pub fn searchable(text: Str) -> Text {
+  var merged = "", is_on_i = false
+  for c in unicode.fold_full(unicode.nfd(visible(text))).chars {
+    // By now "İ" is an "i" and a dot above, and an accent below may have come between them.
+    is_on_i = c is 'i' | 'ı' or (is_on_i and unicode.category(c) is :nonspacing_mark)
+    match c {
+      '‘' | '’' | 'ʼ' => merged.push('\'')
+      'ı' => merged.push('i')
+      '\u{307}' if is_on_i => {}
+      else => merged.push_char(c)
+    }
+  }
+
+  unicode.nfc(merged)
+}
