@@ -51,7 +51,11 @@ pub type Identity = [u8; 32]
 pub fn Visitor.identity(self) -> Identity? {
   contact = spelling.key(@contact)
   if contact.is_empty() { return none }
-  sha256.sha256("{spelling.key(@name)}\n{contact}")  // No key has a line break.
+  identity_of(spelling.key(@name), contact)
+}
+
+fn identity_of(name_key: Str, contact_key: Str) -> Identity {
+  sha256.sha256("{name_key}\n{contact_key}")  // No key has a line break.
 }
 
 // A booking is a completed appointment once `attended` says whether the visitor came.
@@ -63,10 +67,11 @@ pub BookingIndexes is store.Indexes<(Text, Text), Booking> {
   // Bookings are kept for good, so a removal can't read them all while other changes wait for it.
   fn add_keys(edit self, _key: (Text, Text), booking: Booking) {
     contact = spelling.key(booking.visitor.contact)
-    if not contact.is_empty() { @contact.add(contact) }
+    if contact.is_empty() { return }
+    @contact.add(contact)
 
     // Nor has a plan the time to compare the details of everyone in the following week.
-    if booking.visitor.identity() is some(identity) { @identity.add(identity) }
+    @identity.add(identity_of(spelling.key(booking.visitor.name), contact))
   }
 }
 
