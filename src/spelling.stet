@@ -20,6 +20,10 @@ pub fn has_content(text: Str) -> Bool { not visible(text).is_blank() }
 
 // Two contacts are the same just if this returns the same for both. It's empty for no contact.
 pub fn key(text: Str) -> Text {
+  claim if text == "" { result == "" }
+
+  if text.is_empty() { return "" }
+
   // This accent would fold to a letter of its own, so that "ᾳ" matched "αι".
   iota_below = "\u{345}"
   decomposed = unicode.nfd(visible(text).trim())
