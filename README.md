@@ -231,6 +231,8 @@ with their answer, is only tested.
   reconfirmed. If none would do, it takes everyone who isn't kept. The risk of those who stay, and
   how many more bookings a later slot would accept, are calculated rightly too. Putting these parts
   together into the plan that staff see is only tested.
+- No visitor is offered a slot that has a booking with their name and contact. Which names and
+  contacts match is only tested, and so is that no other slot is passed over.
 - Adding a tour to the report moves each total, and each category's row, by that tour's own amount.
   One that's only partly recorded moves just the three totals that await attendance. Either way, if
   more are recorded as having come than it had guides, it counts as an overflow exactly once.

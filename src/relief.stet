@@ -19,24 +19,62 @@ const max_delay = 168h
 
 data Offer { slot_id: Text, starts: Moment }
 
+// Whether the slot has a booking with this name and contact.
+spec fn is_in(state: State, identity: Identity?, slot_id: Str) -> Bool {
+  identity is not none and any key: (Text, Text) {
+    key.0 == slot_id
+      and state.bookings.row(key) is some(booking)
+      and booking.visitor.identity() == identity
+  }
+}
+
+spec fn has_every_slot(state: State, identity: Identity?, slot_ids: Set<Text>) -> Bool {
+  every slot_id: Text {
+    if is_in(state, identity, slot_id) { slot_ids.has(slot_id) }
+  }
+}
+
 // Returns the slots that each visitor is already in. Many may be the same person, who is looked up
 // only once.
 fn slots_held(state: State, visitors: [Visitor]) -> List<Frozen<Set<Text>>> {
-  var known = Map<Identity, Frozen<Set<Text>>>()
-  visitors.map(visitor => {
-    identity = visitor.identity() else return Frozen.of(Set<Text>())
-    copy known.get_or_insert_by(identity, () => Frozen.of(state.slots_holding(identity)))
-  })
+  claim result.size == visitors.size
+  claim every at, visitor in visitors { has_every_slot(state, visitor.identity(), result[at]) }
+
+  var known = Map<Identity, Frozen<Set<Text>>>(), held = List<Frozen<Set<Text>>>()
+  for done, visitor in visitors {
+    invariant held.size == done
+    invariant every identity, slots in known { has_every_slot(state, identity, slots) }
+    invariant every at in 0..done { has_every_slot(state, visitors[at].identity(), held[at]) }
+
+    identity = visitor.identity() else {
+      held.push(Frozen.of(Set<Text>()))
+      continue
+    }
+
+    if not known.has(identity) { known[identity] = Frozen.of(state.slots_holding(identity)) }
+    held.push(known[identity])
+  }
+
+  held
 }
 
 // Returns each visitor's earliest later place, if there is one, in a slot that they aren't already
 // in. A move is a new booking whoever makes it, so a slot's places go to the first who can use
 // them.
 fn offers(state: State, own_start: Moment, visitors: [Visitor], now: Moment) -> List<Offer?> {
+  claim result.size == visitors.size
+  claim every at, visitor in visitors {
+    if result[at] is some(offer) { not is_in(state, visitor.identity(), offer.slot_id) }
+  }
+
   held = slots_held(state, visitors)
   var found = List<Offer?>.filled(visitors.size, none)
   var waiting = List.filled_by(visitors.size, at => at)
   for row in state.slots.all_by(it => it.starts).after(own_start).through(own_start + max_delay) {
+    invariant every at, offer in found {
+      if offer is some(it) { not held[at].has(it.slot_id) }
+    }
+
     if waiting.is_empty() { break }
     (slot_id, slot) = (row.key(), row.value())
 

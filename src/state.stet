@@ -164,6 +164,12 @@ pub fn State.keys_with_contact(self, contact: Str) -> List<(Text, Text)> {
 
 // Returns the ids of the slots in which this visitor has a booking.
 pub fn State.slots_holding(self, identity: Identity) -> Set<Text> {
+  claim every key: (Text, Text) {
+    if @bookings.row(key) is some(booking) and booking.visitor.identity() == identity {
+      result.has(key.0)
+    }
+  }
+
   Set.of(@bookings.all_with_key(it => it.identity, identity).keys().map(key => copy key.0))
 }
 
