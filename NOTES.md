@@ -2,10 +2,7 @@
 
 ## Open questions
 
-- **Is it enough to erase the name and contact from a booking whose tour has begun?** The ticket on
-  removals asks for every booking to go, in any slot, but rules 4 and 8 keep those, since the figures
-  and the report rest on them. So such a booking stays, with the name `(removed)` and an empty
-  contact, and counts in `removed`. Its id, times, category and attendance are left.
+None.
 
 ## Rules that must always hold
 
@@ -40,6 +37,8 @@
 18. Every tour in the report's period with more recorded arrivals than guides counts exactly once,
     in `actual_overflows` or in `overflows_awaiting_attendance`.
 19. A plan never offers a visitor a slot that they're already in.
+20. Where a tour has begun, a removal erases just the booking's name and contact, and counts it in
+    `removed`.
 
 ## Other rules
 

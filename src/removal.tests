@@ -1,5 +1,6 @@
 // A removal takes one contact's details off the books, and leaves everything else.
 import tasks
+import time
 import server/scenarios {
   TestClient, anonymous, checkpoint, count_files_containing, day, move_clock, power_loss, start,
   wait,
@@ -9,6 +10,7 @@ import ./gym {
   put_attendance, reconfirm, same_day_figures, texts_at, with_history, with_server,
 }
 import ./main
+import ./overbooking
 
 with scenarios
 
@@ -222,6 +224,33 @@ test "a tour that has begun loses only the name and the contact, whatever was re
 
     expect same_day_figures(meg) == (7, 16)
   })
+}
+
+test "a removal cancels a booking until its tour starts, and only erases it from then on" {
+  with_history(meg => {
+    a = add_slot(meg, 2h, 2)
+    _ = add_visitor(meg, a, "Ann", "555 0100")
+    _ = add_visitor(meg, a, "Bo", "555 0101")
+    starts = time.parse(meg.get(a).text_at("starts")) else panic("a slot shows its start")
+    move_clock(starts - 500ms - Clock.now())
+    expect removed(meg, "555 0100") == 1 and meg.get(a).int_at("booked") == 1
+
+    // A scene's clock moves by whole milliseconds.
+    move_clock(starts + 999us - Clock.now())
+    expect removed(meg, "555 0101") == 1 and meg.get(a).int_at("booked") == 1
+    expect listed(meg, a, "name") == ["(removed)"] and listed(meg, a, "contact") == [""]
+  })
+}
+
+test "at the very moment of its start, a tour keeps a removed visitor's booking" {
+  (early, left) = each((1us, 0), (0us, 1))
+  starts = Moment.epoch() + 2h
+  var gym_state = State {}
+  gym_state.slots.insert("a", state.Slot { starts, guides: 2 })
+  bo = Visitor { name: "Bo", contact: "555 0101" }
+  _ = overbooking.book(edit gym_state, "a", "1", bo, Moment.epoch())
+  expect remove_contact(edit gym_state, "555 0101", starts - early) == 1
+  expect gym_state.bookings_in("a").map(it => copy it.visitor) == List.filled(left, nobody)
 }
 
 test "if a fast clock is put right, a removal keeps just the bookings whose tour has attendance" {
