@@ -13,15 +13,19 @@ None.
 4. Each completed appointment counts exactly once in the attendance figures. Its attendance can be
    corrected, but it's never deleted, cleared or moved to another category.
 5. Nothing that happens after a tour begins changes what was predicted for it, or the limit that
-   it's judged by. So it's never predicted from its own attendance.
+   it's judged by. So it's never predicted from its own attendance. This goes by the machine's
+   clock, so setting that back to before the start can change them, until attendance is recorded.
 6. Only the manager sets the limit and the slots' times and guides, and only staff see visitors'
    details.
 7. A booking that was accepted is never lost, and a retry with its key, from the same account
-   within a day, doesn't make a second one.
+   within a day, doesn't make a second one. That day goes by the machine's clock. A booking can be
+   lost if the data is restored or replaced while the server is running.
 8. Once a tour has begun, its time and guides don't change, and no booking is added to it, removed
    or moved to another category.
-9. A booking's lead is how far ahead it was made, and never changes.
+9. A booking's lead is how far ahead it was made, by the machine's clock, and never changes, even if
+   that clock was wrong.
 10. A clock that was wrong never leaves a future tour with no attendance closed, once it's put right.
+    Attendance recorded under a fast clock closes that tour for good.
 11. A slot that has bookings keeps its time.
 12. A move leaves the visitor with exactly one of the two bookings, even after a refusal, a retry, a
     crash or two staff moving them at once.
@@ -30,9 +34,10 @@ None.
     those listed have left, the slot's risk is `risk_after`.
 15. After a removal, no list of bookings, search or plan shows the name or the contact from any
     booking that had that contact. It reaches every booking whose contact differs only in the ways
-    that README.md allows.
+    that README.md allows. It doesn't reach a name with no contact, which stays in a tour that has
+    begun.
 16. A removal doesn't remove or change anybody else's booking, which is one whose contact differs
-    in any other way.
+    in any other way. It does take everyone who shares the contact.
 17. A removal happens wholly or not at all, even after a crash.
 18. Every tour in the report's period with more recorded arrivals than guides counts exactly once,
     in `actual_overflows` or in `overflows_awaiting_attendance`.
@@ -56,7 +61,7 @@ None.
 - Slots have no length. It's for the manager to keep apart those that need the same guides.
 - Staff book for visitors, whose names and contacts are kept for good unless the booking is
   canceled or its contact is removed. Even then they stay in the store's files for a day or two, and
-  a retry with the booking's key gets its first reply for a day.
+  a retry with the booking's key gets its first reply for a day. Both go by the machine's clock.
 - A booking is for one visitor. In its lead, a day is 24 hours.
 - A name has up to 200 characters and can't be blank, and a contact has up to 300. Two bookings may
   have the same name or contact.

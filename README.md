@@ -168,6 +168,20 @@ they were left by the last change that was saved while the clock showed a time b
 Any change to the policy, a slot, a booking or attendance counts. So after putting a fast clock
 right, save one, and upcoming tours will also take whatever was changed while it was fast.
 
+## Limits
+
+- **Predictions, leads, a key's day and erasure from the files all go by the machine's clock.** A
+  lead that was taken under a wrong clock stays wrong, and can understate a slot's risk. After a
+  jump of over a day, a retry can book twice. Details saved under a fast clock can stay in the files
+  for that much longer.
+- **Attendance recorded under a fast clock closes that tour for good.**
+- **A removal takes everyone who shares the contact, so search first.** A search only shows upcoming
+  bookings.
+- **A name with no contact stays in a tour that has begun.** No removal reaches it, and it can't be
+  canceled.
+- **The health check doesn't show whether changes can be saved.**
+- **Stop the server before restoring its data.** Otherwise a booking that it accepts may be lost.
+
 ## What's proved, and what isn't
 
 The proofs take the server library's word for what it saves, for who is calling, and that a new id
@@ -250,12 +264,14 @@ with their answer, is only tested.
 - That every change goes through the step that keeps a tour's figures and policy, with the right
   time, and that they survive a restart. Also that old data opens, with its predictions.
 - That a plan works as a whole: that it chooses from the slot's own visitors and follows `keep`,
-  that it offers the earliest slots, and that its moves are accepted and leave `risk_after`. Random
-  plans are compared with the model and carried out. A script carries out one for 500 bookings and
-  200 later slots, which has to be made in under two seconds.
-- What a search finds, its order and its pages.
-- That a removal matches the whole contact, in any case, and no other. Also that it happens wholly
-  or not at all, whatever fails, and that the details leave the stored files within two days.
+  that it offers the earliest slots that they aren't in, and that its moves are accepted and leave
+  `risk_after`. Random plans are compared with the model and carried out. A script carries out one
+  for 500 bookings and 200 later slots, which has to be made in under two seconds.
+- What a search finds, however it's typed, and its order and its pages.
+- That a removal matches the whole contact, however it's typed, and no other. That's tried with
+  random white space and invisible marks, with every letter that has cases, and on old data. Also
+  that it happens wholly or not at all, whatever fails, and that the details leave the stored files
+  within two days.
 - That `GET /slots` applies all of its filters together.
 - That the report starts from zero, and adds each tour that has begun in its period once.
 - That reconfirming, canceling and the manager's changes are accepted and saved as sent, and which
