@@ -158,6 +158,12 @@ pub fn State.keys_with_contact(self, contact: Str) -> List<(Text, Text)> {
   keys = @bookings.all_with_key(it => it.contact, spelling.key(contact)).keys()
   spec stored = @bookings.entries().filter(row => has_contact(row.1, contact))
   prove every key: (Text, Text) { keys.has(key) == has_contact(@bookings.row(key), contact) }
+
+  // Without this step, the lemma's condition takes a long search.
+  prove every key in keys {
+    @bookings.row(key) is some(booking) and stored.has((key, booking))
+  }
+
   proof same_members_sorted(keys, stored.map(row => row.0), (a, b) => a < b)
   keys
 }
