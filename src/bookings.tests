@@ -3,8 +3,8 @@ import tasks
 import time
 import server/scenarios { anonymous, day, move_clock, power_loss, start }
 import ./gym {
-  add_booking, add_slot, hire, is_refused, log_in, post_booking, put_attendance, reconfirm,
-  with_server,
+  add_booking, add_slot, add_visitor, hire, is_refused, log_in, post_booking, put_attendance,
+  reconfirm, with_history, with_server,
 }
 
 with scenarios
@@ -69,6 +69,22 @@ test "a reconfirmation can be taken back, and doesn't change how far ahead the b
     expect listed.json_at("bookings.0.reconfirmed") == "true"
     expect listed.text_at("bookings.0.lead") == "a_week_or_more"
     expect meg.patch(booking, `{"reconfirmed":false}`).json_at("reconfirmed") == "false"
+  })
+}
+
+test "taking a reconfirmation back for a moment lets in a booking that was refused" {
+  with_history(meg => {
+    a = add_slot(meg, 2h, 1)
+    ann = add_visitor(meg, a, "Ann")
+    reconfirm(meg, ann)
+    bo = `{"name":"Bo"}`
+    expect is_refused(meg.post("{a}/bookings", bo), 409, "too_risky")
+
+    expect meg.patch(ann, `{"reconfirmed":false}`).status() == 200
+    expect meg.post("{a}/bookings", bo).status() == 201
+    reconfirm(meg, ann)
+    shown = meg.get(a)
+    expect shown.text_at("status") == "over_limit" and shown.json_at("risk") == "0.400000000"
   })
 }
 
@@ -138,5 +154,19 @@ test "a retry makes no second booking where there's room for one, even after a r
     move_clock(23h)
     expect post_booking(with_key, slot).body == first.body
     expect meg.get(slot).int_at("booked") == 1
+  })
+}
+
+test "a retry's key only counts for the account that sent it, and only for a day" {
+  with_history(meg => {
+    a = add_slot(meg, day * 8, 3)
+    for client in [meg, hire(meg, "sam")] {
+      _ = add_visitor(client.with_header("idempotency-key", "k"), a, "Ann")
+    }
+
+    expect meg.get(a).int_at("booked") == 2
+    move_clock(day * 2)
+    _ = add_visitor(meg.with_header("idempotency-key", "k"), a, "Ann")
+    expect meg.get(a).int_at("booked") == 3
   })
 }

@@ -94,6 +94,23 @@ test "a move is refused for the first reason that applies, and that changes noth
   })
 }
 
+test "a slot that has 500 bookings takes a move only once one is canceled" {
+  set_time_limit(120s)
+  with_history(meg => {
+    expect meg.patch("/policy", `{"max_risk":1}`).status() == 200
+    (a, b) = (add_slot(meg, 2h, 1), add_slot(meg, 3h, 1))
+    ann = add_visitor(meg, a, "Ann")
+    in_b = List.filled_by(500, _ => add_booking(meg, b))
+    expect meg.get(b).text_at("status") == "closed"
+    expect is_refused(post_move(meg, ann, b), 409, "too_many_bookings")
+    expect meg.get(a).int_at("booked") == 1
+
+    expect meg.delete(in_b[0]).status() == 204 and meg.get(b).text_at("status") == "open"
+    expect post_move(meg, ann, b).status() == 201
+    expect meg.get(b).text_at("status") == "closed" and meg.get(b).int_at("booked") == 500
+  })
+}
+
 test "a visitor can be moved out of a slot that stays over the limit" {
   with_server(() => {
     meg = log_in("meg")

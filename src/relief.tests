@@ -163,6 +163,17 @@ test "a visitor is only in a slot that has both their name and their contact" {
   })
 }
 
+test "a visitor isn't taken for another whose name and contact run together in the same way" {
+  with_history(meg => {
+    (a, b) = (add_slot(meg, 2h, 1), add_slot(meg, 3h, 3))
+    _ = add_visitor(meg, a, "Ann", "1555 0100")
+    _ = add_visitor(meg, b, "Ann1", "555 0100")
+    _ = add_visitor(meg, b, "Ann 1555", "0100")
+    set_guides(meg, a, 0)
+    expect moves(get_plan(meg, a)) == [("Ann", b)]
+  })
+}
+
 test "a plan's own moves don't put a visitor in a slot" {
   with_history(meg => {
     (a, b, _) = strand(meg, [("Ann", "555 0100"), ("Ann", "555 0100")], [])

@@ -1,8 +1,8 @@
 import time
 import server/scenarios { TestClient, move_clock }
 import ./gym {
-  add_booking, add_slot, hire, log_in, put_attendance, reconfirm, run_tour, with_history,
-  with_server,
+  add_booking, add_slot, add_visitor, hire, log_in, put_attendance, reconfirm, run_tour,
+  with_history, with_server,
 }
 
 with scenarios
@@ -75,6 +75,37 @@ test "an overflow shows as soon as it's known, and moves over once its tour is f
     expect counts_from(meg, b) == ([0, 0, 0], [1, 0, 0])
     expect put_attendance(meg, in_a[3], false).status() == 200
     expect counts_from(meg, a) == ([1, 1, 2], [1, 0, 0])
+  })
+}
+
+test "a correction takes back an overflow of a tour that still awaits attendance" {
+  with_history(meg => {
+    expect meg.patch("/policy", `{"max_risk":0.7}`).status() == 200
+    a = add_slot(meg, 2h, 1)
+    booked = List.filled_by(4, _ => add_booking(meg, a))
+    move_clock(2h)
+    for booking in booked[..3] { expect put_attendance(meg, booking, true).status() == 200 }
+
+    expect put_attendance(meg, booked[0], false).status() == 200
+    expect counts_from(meg, a) == ([0, 0, 0], [1, 1, 1])
+    expect put_attendance(meg, booked[1], false).status() == 200
+    expect counts_from(meg, a) == ([0, 0, 0], [1, 0, 0])
+  })
+}
+
+test "a tour that begins with no guides leaves all who came unattended" {
+  with_history(meg => {
+    a = add_slot(meg, 2h, 2)
+    booked = ["Ann", "Bo"].map(name => add_visitor(meg, a, name))
+    expect meg.patch(a, `{"guides":0}`).json_at("risk") == "0.750000000"
+    move_clock(2h)
+    expect meg.get(a).json_at("risk") == "0.360000000"
+    for booking in booked { expect put_attendance(meg, booking, true).status() == 200 }
+
+    expect counts_from(meg, a) == ([1, 1, 2], [0, 0, 0])
+    report = meg.get("/report?from={meg.get(a).text_at("starts")}")
+    expect report.int_at("tours_over_limit") == 1 and report.int_at("idle_guides") == 0
+    expect report.json_at("predicted_overflows") == "0.360000000"
   })
 }
 

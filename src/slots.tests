@@ -1,7 +1,9 @@
 import json
 import time
 import server/scenarios { anonymous, day, move_clock }
-import ./gym { add_booking, add_slot, is_refused, log_in, post_booking, post_slot, with_server }
+import ./gym {
+  add_booking, add_slot, is_refused, log_in, post_booking, post_slot, with_history, with_server,
+}
 
 with scenarios
 
@@ -90,6 +92,21 @@ test "only a slot with no bookings can be removed" {
   })
 }
 
+test "a tour that begins with no bookings is completed, isn't reported, and can still be removed" {
+  with_history(meg => {
+    a = add_slot(meg, 2h, 2)
+    move_clock(2h)
+    shown = meg.get(a)
+    expect shown.text_at("status") == "completed" and shown.json_at("risk") == "0.000000000"
+
+    report = meg.get("/report?from={shown.text_at("starts")}")
+    expect report.int_at("tours") == 0 and report.int_at("tours_awaiting_attendance") == 0
+    expect report.int_at("idle_guides") == 0
+    expect is_refused(meg.patch(a, `{"guides":1}`), 409, "tour_begun")
+    expect meg.delete(a).status() == 204
+  })
+}
+
 test "slots are listed in the order that they start, by time, by status and in pages" {
   with_server(() => {
     meg = log_in("meg")
@@ -106,6 +123,15 @@ test "slots are listed in the order that they start, by time, by status and in p
     last_page = meg.get("/slots?limit=2&cursor={first_page.text_at("next")}")
     expect guides_listed(first_page) == [1, 2] and guides_listed(last_page) == [3]
     expect last_page.json_at("next") == "null"
+  })
+}
+
+test "a cursor that no list of slots gave gets the first page" {
+  with_history(meg => {
+    for ahead in [2h, 3h] { _ = add_slot(meg, ahead, 1) }
+    first_page = meg.get("/slots?limit=2")
+    expect guides_listed(first_page) == [20, 20]  // These are the history's two tours.
+    expect meg.get("/slots?limit=2&cursor=junk").body == first_page.body
   })
 }
 
