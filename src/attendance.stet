@@ -5,7 +5,8 @@ import server/http { Request, Response }
 import server/verbs { Verbs }
 import ./accounts { Employee }
 import ./bookings
-import ./overbooking
+import ./estimates
+import ./predictions
 import ./risk { Chance }
 import ./state { Booking, database, Slot, State, tally_key }
 import ./turnout { Category, Lead }
@@ -37,7 +38,7 @@ pub fn record(edit state: State, slot_id: Str, id: Str, attended: Bool, now: Mom
   if slot.prediction is none {
     state.slots.put(slot_id, Slot {
       ..slot,
-      prediction: overbooking.prediction(state, slot_id, slot),
+      prediction: predictions.for_tour(state, slot_id, slot),
     })
   }
 
@@ -86,8 +87,8 @@ fn figures_of(state: State, category: Category) -> CategoryFigures {
     attended: tally.attended,
     missed: tally.missed,
     has_enough_history: tally.is_enough(state.policy.min_history),
-    turnout: overbooking.chance_at_tour(state, category),
-    turnout_before_tour: overbooking.chance_ahead(state, category),
+    turnout: estimates.for_figures(state, category),
+    turnout_before_tour: estimates.for_upcoming_tour(state, category),
   }
 }
 

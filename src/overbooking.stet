@@ -1,14 +1,15 @@
 // Works out a slot's risk from the stored bookings and figures, and decides who else it can take.
-part overbooking_spec
-
 import error
-import ./basis
+import ./estimates
+import ./overbooking_spec {
+  category_if_booked, has_room, has_room_after, has_too_little_history, is_acceptable, is_upcoming,
+  upcoming_turnout, upcoming_turnouts, with_newcomers,
+}
 import ./risk { Chance }
 import ./state {
-  Basis, Booking, Guides, newest_booking_is_last, other_slots_keep_their_bookings, Prediction, Slot,
-  State, tally_key, Visitor,
+  Booking, Guides, newest_booking_is_last, other_slots_keep_their_bookings, Slot, State, Visitor,
 }
-import ./turnout { Category, Tally }
+import ./turnout { Category }
 
 // A quota on the server's work. Only a limit near 100% or a very low turnout could reach it.
 pub const max_bookings = 500
@@ -26,51 +27,25 @@ pub fn Refusal.to_error(self) -> error.Error {
   }
 }
 
-// Returns the chance that a visitor comes to a tour that hasn't begun.
-pub fn chance_ahead(state: State, category: Category) -> Chance {
-  claim result == turnout_ahead(state, category)
-  claim if has_too_little_history(state, category) { result == 1 }
-  claim result >= chance_at_tour(state, category)
-
-  min_history = state.policy.min_history
-  reconfirmed = state.tally(Category { ..category, reconfirmed: true })
-  if category.reconfirmed { return turnout.estimate(reconfirmed, min_history) }
-  turnout.estimate_undecided(state.tally(category), reconfirmed, min_history)
-}
-
-// Returns the chance that a visitor comes to a tour that begins now.
-pub fn chance_at_tour(state: State, category: Category) -> Chance {
-  claim result == turnout_at_tour(state, category)
-  claim if has_too_little_history(state, category) { result == 1 }
-
-  turnout.estimate(state.tally(category), state.policy.min_history)
-}
-
-// Returns the chance that a visitor comes to a tour that has begun.
-fn chance_on(began_with: Basis, category: Category) -> Chance {
-  claim result == turnout_on(began_with, category)
-
-  tally = began_with.tallies.get(category) else panic("a basis has every category")
-  turnout.estimate(tally, began_with.policy.min_history)
-}
-
-fn chances_ahead(state: State, bookings: [Booking]) -> List<Chance> {
+fn chances_of(state: State, bookings: [Booking]) -> List<Chance> {
   claim result.size == bookings.size
-  claim every i, booking in bookings { result[i] == chance_ahead(state, booking.category) }
+  claim every i, booking in bookings {
+    result[i] == estimates.for_upcoming_tour(state, booking.category)
+  }
 
-  bookings.map(booking => chance_ahead(state, booking.category))
+  bookings.map(booking => estimates.for_upcoming_tour(state, booking.category))
 }
 
 // Returns the risk of a slot that hasn't begun.
 pub fn risk_of(state: State, slot_id: Str, slot: Slot) -> Chance {
-  claim result.units == risk.rounded(turnouts_ahead(state, slot_id), slot.guides + 1)
-  claim risk.is_risk_of(result, turnouts_ahead(state, slot_id), slot.guides)
+  claim result.units == risk.rounded(upcoming_turnouts(state, slot_id), slot.guides + 1)
+  claim risk.is_risk_of(result, upcoming_turnouts(state, slot_id), slot.guides)
 
   proof risk.is_exact_but_for_rounding_up(
-    chances_ahead(state, state.bookings_in(slot_id)),
+    chances_of(state, state.bookings_in(slot_id)),
     slot.guides,
   )
-  risk.of_too_many(chances_ahead(state, state.bookings_in(slot_id)), slot.guides)
+  risk.of_too_many(chances_of(state, state.bookings_in(slot_id)), slot.guides)
 }
 
 // Without history to go on, overbooking counts as sure to leave someone unattended. So no limit
@@ -84,35 +59,9 @@ pub proof fn overbooking_needs_history(state: State, slot_id: Str, slot: Slot) {
   claim if risk_of(state, slot_id, slot) returns slot_risk { slot_risk == 1 }
 
   risk.is_certain_if_too_many_always_come(
-    chances_ahead(state, state.bookings_in(slot_id)),
+    chances_of(state, state.bookings_in(slot_id)),
     slot.guides,
   )
-}
-
-// Returns the prediction for a tour that has begun. Nobody can reconfirm any more, so each visitor
-// has their own category's turnout.
-pub fn prediction(state: State, slot_id: Str, slot: Slot) -> Prediction {
-  claim if slot.prediction is some(earlier) { result == earlier }
-  claim if slot.prediction is none {
-    known = basis.at(state, slot.starts)
-    risk.is_risk_of(result.risk, turnouts_on(known, state, slot_id), slot.guides)
-      and result.max_risk == known.policy.max_risk
-      and every booking in state.stored_bookings(slot_id) {
-        result.turnout.get(booking.category) == turnout_on(known, booking.category)
-      }
-  }
-
-  if slot.prediction is some(saved) { return saved }
-  began_with = basis.at(state, slot.starts)
-  categories = state.bookings_in(slot_id).map(booking => booking.category)
-  chances = categories.map(category => chance_on(began_with, category))
-  prove identical(chances, turnouts_on(began_with, state, slot_id))
-  proof risk.is_exact_but_for_rounding_up(chances, slot.guides)
-  Prediction {
-    risk: risk.of_too_many(chances, slot.guides),
-    max_risk: began_with.policy.max_risk,
-    turnout: Map.of(categories, category => (category, chance_on(began_with, category))),
-  }
 }
 
 // Returns a slot whose guides and bookings can still be changed, or refuses.
@@ -128,11 +77,11 @@ fn newcomer(slot: Slot, now: Moment) -> Category {
 
 // Returns the risk that the slot would have if one more booking were made now.
 fn risk_with_one_more(state: State, slot_id: Str, slot: Slot, now: Moment) -> Chance {
-  spec next = turnout_ahead(state, category_if_booked(slot, now))
-  claim result.units == risk.rounded(turnouts_ahead(state, slot_id) + [next], slot.guides + 1)
+  spec next = upcoming_turnout(state, category_if_booked(slot, now))
+  claim result.units == risk.rounded(upcoming_turnouts(state, slot_id) + [next], slot.guides + 1)
 
-  chances =
-    chances_ahead(state, state.bookings_in(slot_id)) + [chance_ahead(state, newcomer(slot, now))]
+  chances = chances_of(state, state.bookings_in(slot_id))
+    + [estimates.for_upcoming_tour(state, newcomer(slot, now))]
   risk.of_too_many(chances, slot.guides)
 }
 
@@ -158,8 +107,8 @@ pub fn places_left(state: State, slot_id: Str, slot: Slot, now: Moment, wanted: 
   claim result == wanted or not has_room_after(state, slot_id, slot, now, result)
 
   if obstacle(state, slot_id, slot, now) is not none { return 0 }
-  next = chance_ahead(state, newcomer(slot, now))
-  var chances = chances_ahead(state, state.bookings_in(slot_id)), places = 0
+  next = estimates.for_upcoming_tour(state, newcomer(slot, now))
+  var chances = chances_of(state, state.bookings_in(slot_id)), places = 0
   while places < wanted and chances.size < max_bookings {
     invariant identical(chances, with_newcomers(state, slot_id, slot, now, places))
 
@@ -173,7 +122,7 @@ pub fn places_left(state: State, slot_id: Str, slot: Slot, now: Moment, wanted: 
 
 // Returns the fewest guides that would hold an upcoming slot's bookings within the limit.
 pub fn guides_needed(state: State, slot_id: Str) -> Guides? {
-  spec booked = turnouts_ahead(state, slot_id)
+  spec booked = upcoming_turnouts(state, slot_id)
   claim if result is some(enough) {
     risk.rounded(booked, enough + 1) <= state.policy.max_risk.units
   }
@@ -184,7 +133,7 @@ pub fn guides_needed(state: State, slot_id: Str) -> Guides? {
     }
   }
 
-  chances = chances_ahead(state, state.bookings_in(slot_id))
+  chances = chances_of(state, state.bookings_in(slot_id))
   for guides in 0..=100 {
     if is_within_limit(state, risk.of_too_many(chances, guides)) { return guides }
   }
@@ -197,7 +146,7 @@ pub fn guides_needed(state: State, slot_id: Str) -> Guides? {
 pub type Status = open | closed | over_limit | awaiting_attendance | completed
 
 pub fn status(state: State, slot_id: Str, slot: Slot, now: Moment) -> Status {
-  spec is_over_limit = not is_acceptable(state, turnouts_ahead(state, slot_id), slot)
+  spec is_over_limit = not is_acceptable(state, upcoming_turnouts(state, slot_id), slot)
   spec is_awaited = any booking in state.stored_bookings(slot_id) { booking.attended is none }
   claim (result is :over_limit) == (is_upcoming(slot, now) and is_over_limit)
   claim (result is :open) == has_room(state, slot_id, slot, now)
@@ -205,8 +154,8 @@ pub fn status(state: State, slot_id: Str, slot: Slot, now: Moment) -> Status {
   claim (result is :completed) == (not is_upcoming(slot, now) and not is_awaited)
 
   proof risk.another_visitor_never_lowers_it(
-    turnouts_ahead(state, slot_id),
-    turnout_ahead(state, category_if_booked(slot, now)),
+    upcoming_turnouts(state, slot_id),
+    upcoming_turnout(state, category_if_booked(slot, now)),
     slot.guides + 1,
   )
   if slot.has_begun(now) {
@@ -248,8 +197,8 @@ pub fn book(edit state: State, slot_id: Str, id: Str, visitor: Visitor, now: Mom
   state.bookings.insert((slot_id, id), booking)
   prove if (old state).is_newest_id(slot_id, id) {
     identical(
-      turnouts_ahead(state, slot_id),
-      turnouts_ahead(old state, slot_id) + [turnout_ahead(old state, booking.category)],
+      upcoming_turnouts(state, slot_id),
+      upcoming_turnouts(old state, slot_id) + [upcoming_turnout(old state, booking.category)],
     )
   } by {
     newest_booking_is_last(old state, state, slot_id, id, booking)

@@ -6,6 +6,7 @@ import server/verbs { Verbs }
 import ./accounts { Employee }
 import ./bookings { BookingView }
 import ./choice { Guest }
+import ./estimates
 import ./overbooking
 import ./risk { Chance }
 import ./state { database, Identity, Slot, State, Visitor }
@@ -100,7 +101,7 @@ fn plan(state: State, slot_id: Str, kept: Set<Text>, clock: Moment) -> Plan {
   slot = overbooking.upcoming_slot(state, slot_id, now)
   rows = state.bookings.all().under(slot_id).to_list()
   guests = rows.map((((_, id), booking)) => Guest {
-    turnout: overbooking.chance_ahead(state, booking.category),
+    turnout: estimates.for_upcoming_tour(state, booking.category),
     reconfirmed: booking.category.reconfirmed,
     is_kept: kept.has(id),
   })

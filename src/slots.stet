@@ -6,6 +6,7 @@ import server/http { Created, Reply, Request, Response }
 import server/verbs { Verbs }
 import ./accounts { Employee, Manager }
 import ./overbooking { Status }
+import ./predictions
 import ./risk { Chance }
 import ./state { database, Guides, Slot, State }
 
@@ -39,7 +40,7 @@ fn view(state: State, id: Str, slot: Slot, now: Moment) -> SlotView {
     booked: bookings.size,
     arrived: bookings.count(booking => booking.attended == true),
     risk: if slot.has_begun(now) {
-      overbooking.prediction(state, id, slot).risk
+      predictions.for_tour(state, id, slot).risk
     } else {
       overbooking.risk_of(state, id, slot)
     },

@@ -6,6 +6,7 @@ import server/saved_state { Tx }
 import server/store
 import ./basis
 import ./overbooking
+import ./predictions
 import ./risk { Chance }
 import ./spelling
 import ./turnout { Category, MinHistory, Tally }
@@ -324,7 +325,7 @@ pub State is saved_state.Stored {
       saved = new_slot?.prediction else return true
       old_slot is some(slot)
         and slot.has_begun(tx.now)
-        and saved == overbooking.prediction(before, id, slot)
+        and saved == predictions.for_tour(before, id, slot)
     })
 
     kept_predicted_blind = tx.keeps_rule(
