@@ -1,12 +1,13 @@
-// Staff take, reconfirm, move and cancel bookings for visitors.
+// Staff take, reconfirm and cancel bookings for visitors.
 import error
 import format
 import json { Json }
 import server/http { Created, Reply, Request, Response }
 import server/verbs { Verbs }
 import ./accounts { Employee }
-import ./overbooking
-import ./state { Booking, Contact, database, Name, Slot, State, Visitor }
+import ./overbooking { Refusal }
+import ./overbooking_spec { category_if_booked, has_room, upcoming_turnout, upcoming_turnouts }
+import ./state { Booking, Contact, database, Name, newest_booking_is_last, Slot, State, Visitor }
 import ./turnout { Lead }
 
 pub fn add_routes(edit router: http.Router<Text>) {
@@ -14,7 +15,6 @@ pub fn add_routes(edit router: http.Router<Text>) {
   router.write("POST /slots/:slot_id/bookings", create)
   router.write("PATCH /slots/:slot_id/bookings/:id", set_reconfirmed)
   router.write("DELETE /slots/:slot_id/bookings/:id", cancel)
-  router.write("POST /slots/:slot_id/bookings/:id/move", move)
 }
 
 pub data BookingView {
@@ -59,19 +59,59 @@ fn list(_: Employee, request: Request, slot_id: Str) -> BookingList {
   })
 }
 
+// Adds a booking, or refuses it. It judges the slot as it would be saved, with the booking
+// in it, so the caller has to discard the state after a failure, as a change to the store does.
+pub fn book(edit state: State, slot_id: Str, id: Str, visitor: Visitor, now: Moment) -> Booking {
+  // Rounding depends on the visitors' order, so this is exact only if the newcomer goes last.
+  claim if (old state).is_newest_id(slot_id, id) {
+    succeeds
+      == ((old state).slots.row(slot_id) is some(wanted)
+        and has_room(old state, slot_id, wanted, now))
+  }
+
+  claim if succeeds {
+    state.slots.row(slot_id) is some(booked)
+      and result == Booking {
+        visitor,
+        booked_at: now,
+        category: category_if_booked(booked, now),
+        attended: none,
+      }
+      and state.bookings.row((slot_id, id)) == result
+      and state.bookings.differs_only_at(old state.bookings, (slot_id, id))
+  }
+
+  slot = error.found(state.slots.get(slot_id))
+  if overbooking.obstacle(state, slot_id, slot, now) is some(refusal) { fail refusal.to_error() }
+  booking = Booking { visitor, booked_at: now, category: overbooking.newcomer(slot, now) }
+  state.bookings.insert((slot_id, id), booking)
+  prove if (old state).is_newest_id(slot_id, id) {
+    identical(
+      upcoming_turnouts(state, slot_id),
+      upcoming_turnouts(old state, slot_id) + [upcoming_turnout(old state, booking.category)],
+    )
+  } by {
+    newest_booking_is_last(old state, state, slot_id, id, booking)
+  }
+
+  slot_risk = overbooking.risk_of(state, slot_id, slot)
+  if not overbooking.is_within_limit(state, slot_risk) { fail Refusal.too_risky.to_error() }
+  booking
+}
+
 data NewBooking is Json { name: Name, contact: Contact = "" }
 
 fn create(caller: Employee, request: Request, slot_id: Str, new: NewBooking) -> Response {
   database.write(request, caller, (state, tx) => {
     id = tx.new_id()
     visitor = Visitor { name: new.name, contact: new.contact }
-    Created(view(id, overbooking.book(edit state, slot_id, id, visitor, tx.now))).respond()
+    Created(view(id, book(edit state, slot_id, id, visitor, tx.now))).respond()
   })
 }
 
-// Returns a booking that can still be reconfirmed or canceled, or refuses. Once the tour has begun
-// it's too late, or a no-show could be kept out of its category's figures.
-fn upcoming_booking(state: State, slot_id: Str, id: Str, now: Moment) -> Booking {
+// Returns a booking that can still be reconfirmed, moved or canceled, or refuses. Once the tour has
+// begun it's too late, or a no-show could be kept out of its category's figures.
+pub fn upcoming_booking(state: State, slot_id: Str, id: Str, now: Moment) -> Booking {
   booking = error.found(state.bookings.get((slot_id, id)))
   _ = overbooking.upcoming_slot(state, slot_id, now)
   if booking.attended is not none { panic("a tour that has attendance has begun") }
@@ -102,22 +142,5 @@ fn cancel(caller: Employee, request: Request, slot_id: Str, id: Str) -> Response
     _ = upcoming_booking(state, slot_id, id, tx.now)
     state.bookings.remove((slot_id, id))
     http.empty(204)
-  })
-}
-
-data Destination is Json { to: Text }
-
-fn move(
-  caller: Employee,
-  request: Request,
-  slot_id: Str,
-  id: Str,
-  wanted: Destination,
-) -> Response {
-  database.write(request, caller, (state, tx) => {
-    new_id = tx.new_id()
-    booking = overbooking.move(edit state, slot_id, id, wanted.to, new_id, tx.now)
-    slot = state.slots.get(wanted.to) else panic("that slot has just taken a booking")
-    Created(placed(wanted.to, slot, new_id, booking)).respond()
   })
 }

@@ -12,6 +12,7 @@ import server/saved_state
 import ./accounts
 import ./attendance
 import ./bookings
+import ./moves
 import ./policy
 import ./relief
 import ./removal
@@ -42,6 +43,7 @@ fn add_routes(edit router: http.Router<Text>) {
   policy.add_routes(edit router)
   slots.add_routes(edit router)
   bookings.add_routes(edit router)
+  moves.add_routes(edit router)
   search.add_routes(edit router)
   removal.add_routes(edit router)
   relief.add_routes(edit router)

@@ -1,4 +1,4 @@
-// Works out a slot's risk from the stored bookings and figures, and decides who else it can take.
+// Works out an upcoming slot's risk, and how much room that leaves it. Nothing here edits the data.
 import error
 import ./estimates
 import ./overbooking_spec {
@@ -6,9 +6,7 @@ import ./overbooking_spec {
   upcoming_turnout, upcoming_turnouts, with_newcomers,
 }
 import ./risk { Chance }
-import ./state {
-  Booking, Guides, newest_booking_is_last, other_slots_keep_their_bookings, Slot, State, Visitor,
-}
+import ./state { Booking, Guides, Slot, State }
 import ./turnout { Category }
 
 // A quota on the server's work. Only a limit near 100% or a very low turnout could reach it.
@@ -71,7 +69,8 @@ pub fn upcoming_slot(state: State, slot_id: Str, now: Moment) -> Slot {
   slot
 }
 
-fn newcomer(slot: Slot, now: Moment) -> Category {
+// Returns the category of a booking that's made now.
+pub fn newcomer(slot: Slot, now: Moment) -> Category {
   Category { lead: turnout.lead_of(slot.starts - now), reconfirmed: false }
 }
 
@@ -86,7 +85,7 @@ fn risk_with_one_more(state: State, slot_id: Str, slot: Slot, now: Moment) -> Ch
 }
 
 // Returns why the slot can't take a booking, whatever its risk.
-fn obstacle(state: State, slot_id: Str, slot: Slot, now: Moment) -> Refusal? {
+pub fn obstacle(state: State, slot_id: Str, slot: Slot, now: Moment) -> Refusal? {
   if slot.has_begun(now) {
     :tour_begun
   } else if slot.guides == 0 {
@@ -98,7 +97,9 @@ fn obstacle(state: State, slot_id: Str, slot: Slot, now: Moment) -> Refusal? {
   }
 }
 
-fn is_within_limit(state: State, slot_risk: Chance) -> Bool { slot_risk <= state.policy.max_risk }
+pub fn is_within_limit(state: State, slot_risk: Chance) -> Bool {
+  slot_risk <= state.policy.max_risk
+}
 
 // Returns how many bookings in a row the slot would accept now, counting no further than `wanted`.
 pub fn places_left(state: State, slot_id: Str, slot: Slot, now: Moment, wanted: Size) -> Size {
@@ -167,96 +168,4 @@ pub fn status(state: State, slot_id: Str, slot: Slot, now: Moment) -> Status {
   is_open = obstacle(state, slot_id, slot, now) is none
     and is_within_limit(state, risk_with_one_more(state, slot_id, slot, now))
   if is_open { :open } else { :closed }
-}
-
-// Adds a booking, or refuses it. It judges the slot as it would be saved, with the booking
-// in it, so the caller has to discard the state after a failure, as a change to the store does.
-pub fn book(edit state: State, slot_id: Str, id: Str, visitor: Visitor, now: Moment) -> Booking {
-  // Rounding depends on the visitors' order, so this is exact only if the newcomer goes last.
-  claim if (old state).is_newest_id(slot_id, id) {
-    succeeds
-      == ((old state).slots.row(slot_id) is some(wanted)
-        and has_room(old state, slot_id, wanted, now))
-  }
-
-  claim if succeeds {
-    state.slots.row(slot_id) is some(booked)
-      and result == Booking {
-        visitor,
-        booked_at: now,
-        category: category_if_booked(booked, now),
-        attended: none,
-      }
-      and state.bookings.row((slot_id, id)) == result
-      and state.bookings.differs_only_at(old state.bookings, (slot_id, id))
-  }
-
-  slot = error.found(state.slots.get(slot_id))
-  if obstacle(state, slot_id, slot, now) is some(refusal) { fail refusal.to_error() }
-  booking = Booking { visitor, booked_at: now, category: newcomer(slot, now) }
-  state.bookings.insert((slot_id, id), booking)
-  prove if (old state).is_newest_id(slot_id, id) {
-    identical(
-      upcoming_turnouts(state, slot_id),
-      upcoming_turnouts(old state, slot_id) + [upcoming_turnout(old state, booking.category)],
-    )
-  } by {
-    newest_booking_is_last(old state, state, slot_id, id, booking)
-  }
-
-  if not is_within_limit(state, risk_of(state, slot_id, slot)) { fail Refusal.too_risky.to_error() }
-  booking
-}
-
-// Cancels a booking and books its visitor in another slot, or refuses. As with `book`, the caller
-// has to discard the state after a failure.
-pub fn move(
-  edit state: State,
-  slot_id: Str,
-  id: Str,
-  to: Str,
-  new_id: Str,
-  now: Moment,
-) -> Booking {
-  claim if (old state).is_newest_id(to, new_id) {
-    succeeds
-      == ((old state).bookings.row((slot_id, id)) is not none
-        and to != slot_id
-        and (old state).slots.row(slot_id) is some(own)
-        and is_upcoming(own, now)
-        and (old state).slots.row(to) is some(wanted)
-        and has_room(old state, to, wanted, now))
-  }
-
-  // The old booking has gone, the new one is there, and no other has changed.
-  claim if succeeds {
-    (old state).bookings.row((slot_id, id)) is some(was)
-      and state.slots.row(to) is some(booked)
-      and result == Booking {
-        visitor: was.visitor,
-        booked_at: now,
-        category: category_if_booked(booked, now),
-        attended: none,
-      }
-      and state.bookings.row((slot_id, id)) is none
-      and (old state).bookings.row((to, new_id)) is none
-      and state.bookings.row((to, new_id)) == result
-      and every key: (Text, Text) {
-        key == (slot_id, id)
-          or key == (to, new_id)
-          or identical(state.bookings.row(key), (old state).bookings.row(key))
-      }
-  }
-
-  booking = error.found(state.bookings.get((slot_id, id)))
-  _ = error.found(state.slots.get(to))
-  if to == slot_id {
-    fail error.bad_request("That booking is already in that slot.", code: "same_slot")
-  }
-
-  _ = upcoming_slot(state, slot_id, now)
-  if booking.attended is not none { panic("a tour that has attendance has begun") }
-  state.bookings.remove((slot_id, id))
-  proof other_slots_keep_their_bookings(old state, state, (slot_id, id), to)
-  book(edit state, to, new_id, booking.visitor, now)
 }

@@ -1,6 +1,7 @@
 import random
 import ./attendance
-import ./state { tally_key }
+import ./bookings
+import ./state { tally_key, Visitor }
 import ./turnout { Tally }
 
 const now = Moment.epoch()
@@ -18,7 +19,7 @@ fn gym(guides: state.Guides, max_risk: Chance) -> State {
 fn fill(take state: State, at: Moment = now) -> (Int, Text) {
   var accepted = 0
   loop {
-    _ = book(
+    _ = bookings.book(
       edit state,
       "slot",
       accepted.zero_pad(3),
@@ -73,7 +74,13 @@ test "over many full tours, visitors go unattended less often than the limit all
     var ids = List<Text>()
     while status(gym_state, slot_id, Slot { starts, guides }, starts - 1h) is :open {
       id = ids.size.zero_pad(3)
-      _ = book(edit gym_state, slot_id, id, Visitor { name: "Vic", contact: "" }, starts - 1h)
+      _ = bookings.book(
+        edit gym_state,
+        slot_id,
+        id,
+        Visitor { name: "Vic", contact: "" },
+        starts - 1h,
+      )
       ids.push(id)
     }
 

@@ -3,6 +3,7 @@ import ./gym {
   add_booking, add_slot, add_visitor, hire, id_of, is_refused, log_in, post_move, post_slot,
   put_attendance, reconfirm, with_history, with_server,
 }
+import ./moves
 import ./turnout { Category, Tally }
 
 with scenarios
@@ -206,7 +207,7 @@ test "a move is offered just if it's accepted, even in the millisecond when its 
   // Slot b has room for Ann only once it's under a day away.
   for (id, ahead) in [("a", 24h - 1m), ("b", 24h)] {
     gym_state.slots.insert(id, Slot { starts: Moment.epoch() + ahead, guides: 1 })
-    _ = overbooking.book(
+    _ = bookings.book(
       edit gym_state,
       id,
       "1",
@@ -218,7 +219,7 @@ test "a move is offered just if it's accepted, even in the millisecond when its 
   _ = gym_state.slots.update("a", slot => slot.guides = 0)
   now = Moment.epoch() + clock
   expect (plan(gym_state, "a", Set(), now).moves[0].to == "b") == is_accepted
-  moved = overbooking.move(edit gym_state, "a", "1", "b", "2", now.round_down(1ms)) catch _ {
+  moved = moves.move(edit gym_state, "a", "1", "b", "2", now.round_down(1ms)) catch _ {
     expect not is_accepted
     return
   }

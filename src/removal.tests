@@ -5,12 +5,12 @@ import server/scenarios {
   TestClient, anonymous, checkpoint, count_files_containing, day, move_clock, power_loss, start,
   wait,
 }
+import ./bookings
 import ./gym {
   add_slot, add_visitor, hire, id_of, is_refused, log_in, post_booking, post_move, post_removal,
   put_attendance, reconfirm, same_day_figures, texts_at, with_history, with_server,
 }
 import ./main
-import ./overbooking
 
 with scenarios
 
@@ -248,7 +248,7 @@ test "at the very moment of its start, a tour keeps a removed visitor's booking"
   var gym_state = State {}
   gym_state.slots.insert("a", state.Slot { starts, guides: 2 })
   bo = Visitor { name: "Bo", contact: "555 0101" }
-  _ = overbooking.book(edit gym_state, "a", "1", bo, Moment.epoch())
+  _ = bookings.book(edit gym_state, "a", "1", bo, Moment.epoch())
   expect remove_contact(edit gym_state, "555 0101", starts - early) == 1
   expect gym_state.bookings_in("a").map(it => copy it.visitor) == List.filled(left, nobody)
 }
