@@ -74,16 +74,6 @@ pub fn newcomer(slot: Slot, now: Moment) -> Category {
   Category { lead: turnout.lead_of(slot.starts - now), reconfirmed: false }
 }
 
-// Returns the risk that the slot would have if one more booking were made now.
-fn risk_with_one_more(state: State, slot_id: Str, slot: Slot, now: Moment) -> Chance {
-  spec next = upcoming_turnout(state, category_if_booked(slot, now))
-  claim result.units == risk.rounded(upcoming_turnouts(state, slot_id) + [next], slot.guides + 1)
-
-  chances = chances_of(state, state.bookings_in(slot_id))
-    + [estimates.for_upcoming_tour(state, newcomer(slot, now))]
-  risk.of_too_many(chances, slot.guides)
-}
-
 // Returns why the slot can't take a booking, whatever its risk.
 pub fn obstacle(state: State, slot_id: Str, slot: Slot, now: Moment) -> Refusal? {
   if slot.has_begun(now) {
@@ -165,7 +155,5 @@ pub fn status(state: State, slot_id: Str, slot: Slot, now: Moment) -> Status {
   }
 
   if not is_within_limit(state, risk_of(state, slot_id, slot)) { return :over_limit }
-  is_open = obstacle(state, slot_id, slot, now) is none
-    and is_within_limit(state, risk_with_one_more(state, slot_id, slot, now))
-  if is_open { :open } else { :closed }
+  if places_left(state, slot_id, slot, now, wanted: 1) == 1 { :open } else { :closed }
 }
