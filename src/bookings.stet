@@ -114,6 +114,9 @@ fn create(caller: Employee, request: Request, slot_id: Str, new: NewBooking) -> 
 pub fn upcoming_booking(state: State, slot_id: Str, id: Str, now: Moment) -> Booking {
   booking = error.found(state.bookings.get((slot_id, id)))
   _ = overbooking.upcoming_slot(state, slot_id, now)
+
+  // No route saves attendance for an upcoming tour, but the proofs of `State.rules` start from any
+  // stored rows. Without this, they can't show that a completed appointment is left alone.
   if booking.attended is not none { panic("a tour that has attendance has begun") }
   booking
 }

@@ -19,6 +19,9 @@ const nobody = Visitor { name: "(removed)", contact: "" }
 fn remove_booking(edit state: State, key: (Text, Text), now: Moment) {
   booking = state.bookings.get(key) else panic("that key came from the table")
   slot = state.slots.get(key.0) else panic("a slot that has bookings isn't removed")
+
+  // No route saves attendance without a prediction, but the proofs of `State.rules` start from any
+  // stored rows. Without this, they can't show that a completed appointment is never deleted.
   if booking.attended is not none and slot.prediction is none {
     panic("a tour that has attendance has a prediction")
   }

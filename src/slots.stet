@@ -117,6 +117,8 @@ fn delete(manager: Manager, request: Request, slot_id: Str) -> Response {
       fail error.conflict("That slot has bookings.", code: "has_bookings")
     }
 
+    // No route leaves a prediction in an empty slot, but the proofs of `State.rules` start from any
+    // stored rows. Without this, they can't show that a prediction is never removed.
     if slot.prediction is not none { panic("a slot that has a prediction has bookings") }
     state.slots.remove(slot_id)
     http.empty(204)
