@@ -35,6 +35,17 @@ spec fn has_every_slot(state: State, identity: Identity?, slot_ids: Set<Text>) -
   }
 }
 
+// Returns the ids of the slots in which this visitor has a booking.
+fn slots_holding(state: State, identity: Identity) -> Set<Text> {
+  claim every key: (Text, Text) {
+    if state.bookings.row(key) is some(booking) and booking.visitor.identity() == identity {
+      result.has(key.0)
+    }
+  }
+
+  Set.of(state.bookings.all_with_key(it => it.identity, identity).keys().map(key => copy key.0))
+}
+
 // Returns the slots that each visitor is already in. Many may be the same person, who is looked up
 // only once.
 fn slots_held(state: State, visitors: [Visitor]) -> List<Frozen<Set<Text>>> {
@@ -52,7 +63,7 @@ fn slots_held(state: State, visitors: [Visitor]) -> List<Frozen<Set<Text>>> {
       continue
     }
 
-    if not known.has(identity) { known[identity] = Frozen.of(state.slots_holding(identity)) }
+    if not known.has(identity) { known[identity] = Frozen.of(slots_holding(state, identity)) }
     held.push(known[identity])
   }
 

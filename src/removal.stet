@@ -4,11 +4,44 @@ import server/http { Request, Response }
 import server/verbs { Verbs }
 import ./accounts { Employee }
 import ./spelling
-import ./state { Booking, Contact, database, has_contact, State, Visitor }
+import ./state { Booking, Contact, database, State, Visitor }
 
 pub fn add_routes(edit router: http.Router<Text>) {
   // A removal is one change, however many bookings share the contact.
   router.with(http.Options { cpu: 30s }, group => group.write("POST /bookings/remove", remove))
+}
+
+spec fn has_contact(booking: Booking?, contact: Str) -> Bool {
+  booking is some(it)
+    and spelling.key(contact) != ""
+    and spelling.key(it.visitor.contact) == spelling.key(contact)
+}
+
+// Returns the keys of the bookings that have this whole contact, in any slot.
+pub fn keys_with_contact(state: State, contact: Str) -> List<(Text, Text)> {
+  claim every key: (Text, Text) {
+    result.has(key) == has_contact(state.bookings.row(key), contact)
+  }
+
+  claim every j, key in result {
+    every i in 0..j { result[i] < key }
+  }
+
+  claim result.size == state.bookings.entries().count(row => has_contact(row.1, contact))
+
+  keys = state.bookings.all_with_key(it => it.contact, spelling.key(contact)).keys()
+  spec stored = state.bookings.entries().filter(row => has_contact(row.1, contact))
+  prove every key: (Text, Text) {
+    keys.has(key) == has_contact(state.bookings.row(key), contact)
+  }
+
+  // Without this step, the lemma's condition takes a long search.
+  prove every key in keys {
+    state.bookings.row(key) is some(booking) and stored.has((key, booking))
+  }
+
+  proof same_members_sorted(keys, stored.map(row => row.0), (a, b) => a < b)
+  keys
 }
 
 // Every booking has a name, so this stands in for one that has been erased.
@@ -55,7 +88,7 @@ fn remove_contact(edit state: State, contact: Str, now: Moment) -> Size {
   claim every key: (Text, Text) { not has_contact(state.bookings.row(key), contact) }
   claim identical(state, State { ..old state, bookings: state.bookings })
 
-  keys = state.keys_with_contact(contact)
+  keys = keys_with_contact(state, contact)
   for done, key in keys {
     invariant every other: (Text, Text) {
       if keys[..done].has(other) {

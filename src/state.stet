@@ -1,5 +1,5 @@
 // The stored data, and the rules that every change to it has to pass.
-part state_proofs
+part state_lookups
 
 import sha256
 import server/saved_state { Tx }
@@ -100,84 +100,6 @@ pub proof fn categories_are_tallied_apart(a: Category, b: Category) {
 
 pub fn State.tally(self, category: Category) -> Tally {
   @tallies.get(tally_key(category)) else Tally {}
-}
-
-pub type SlotsByTime = store.Iter<Text, Slot, store.InMemory, store.ByIndex<Moment>>
-
-// Returns the slots that start in a period, earliest first. Either end may be left open.
-pub fn State.slots_between(self, from: Moment?, before: Moment?) -> SlotsByTime {
-  earlier = @slots.all_by(it => it.starts).before(before)
-  if from is some(first) { earlier.from(first) } else { earlier }
-}
-
-// Every booking whose key has this slot's id, in the order of their own ids.
-pub spec fn State.stored_bookings(self, slot_id: Str) -> [Booking] {
-  @bookings.entries().filter(row => row.0.0 == slot_id).map(row => row.1)
-}
-
-pub fn State.bookings_in(self, slot_id: Str) -> List<Booking> {
-  claim result.size == @bookings.count_under(slot_id)
-  claim identical(result, @stored_bookings(slot_id))
-
-  // This is the walk's `values()`, written out so that the proof can see each row's key.
-  var found = List<Booking>()
-  spec var rows: [BookingRow] = []
-  for row in @bookings.all().under(slot_id) {
-    invariant identical(found, rows.map(it => it.1))
-    invariant are_in_order(self, slot_id, rows)
-    invariant every (key, _) in @bookings.entries() {
-      key.0 != slot_id or _rest.rows_left().has(key) or any it in rows { it.0 == key }
-    }
-
-    invariant every (key, _) in rows {
-      every left, _ in _rest.rows_left() { key < left }
-    }
-
-    found.push(row.value())
-    spec rows = rows + [(row.key(), row.value())]
-  }
-
-  proof rows_in_order_are_unique(self, slot_id, rows)
-  found
-}
-
-pub spec fn has_contact(booking: Booking?, contact: Str) -> Bool {
-  booking is some(it)
-    and spelling.key(contact) != ""
-    and spelling.key(it.visitor.contact) == spelling.key(contact)
-}
-
-// Returns the keys of the bookings that have this whole contact, in any slot.
-pub fn State.keys_with_contact(self, contact: Str) -> List<(Text, Text)> {
-  claim every key: (Text, Text) { result.has(key) == has_contact(@bookings.row(key), contact) }
-  claim every j, key in result {
-    every i in 0..j { result[i] < key }
-  }
-
-  claim result.size == @bookings.entries().count(row => has_contact(row.1, contact))
-
-  keys = @bookings.all_with_key(it => it.contact, spelling.key(contact)).keys()
-  spec stored = @bookings.entries().filter(row => has_contact(row.1, contact))
-  prove every key: (Text, Text) { keys.has(key) == has_contact(@bookings.row(key), contact) }
-
-  // Without this step, the lemma's condition takes a long search.
-  prove every key in keys {
-    @bookings.row(key) is some(booking) and stored.has((key, booking))
-  }
-
-  proof same_members_sorted(keys, stored.map(row => row.0), (a, b) => a < b)
-  keys
-}
-
-// Returns the ids of the slots in which this visitor has a booking.
-pub fn State.slots_holding(self, identity: Identity) -> Set<Text> {
-  claim every key: (Text, Text) {
-    if @bookings.row(key) is some(booking) and booking.visitor.identity() == identity {
-      result.has(key.0)
-    }
-  }
-
-  Set.of(@bookings.all_with_key(it => it.identity, identity).keys().map(key => copy key.0))
 }
 
 pub const database = saved_state.Database<State>.new()

@@ -2,6 +2,7 @@
 // would notice if a rule were weakened or removed.
 import random
 import unicode
+import ./removal
 import ./typing { retyped_contact }
 
 // Returns the name of the rule that this edit breaks, or "" if it's allowed.
@@ -217,11 +218,12 @@ test "bookings are found by their whole contact, in any case and however its acc
     state.bookings.insert(("slot {i}", "a"), Booking { ..booking(), visitor })
   }
 
-  expect state.keys_with_contact("zoË") == [("slot 0", "a"), ("slot 1", "a"), ("slot 3", "a")]
-  expect state.keys_with_contact("STRAUß") == [("slot 5", "a")]
-  expect state.keys_with_contact("STRAUSS") == []
-  expect state.keys_with_contact(longest) == [("slot 6", "a")]
-  expect state.keys_with_contact("") == []
+  expect removal.keys_with_contact(state, "zoË")
+    == [("slot 0", "a"), ("slot 1", "a"), ("slot 3", "a")]
+  expect removal.keys_with_contact(state, "STRAUß") == [("slot 5", "a")]
+  expect removal.keys_with_contact(state, "STRAUSS") == []
+  expect removal.keys_with_contact(state, longest) == [("slot 6", "a")]
+  expect removal.keys_with_contact(state, "") == []
 }
 
 // Each booking is alone in a slot, whose id is its position in `contacts`.
@@ -236,7 +238,8 @@ fn gym_with(contacts: [Text]) -> State {
 }
 
 fn positions_with(state: State, contact: Str) -> List<Int> {
-  state.keys_with_contact(contact).map(key => key.0.to_int() else panic("that's a position"))
+  removal.keys_with_contact(state, contact)
+    .map(key => key.0.to_int() else panic("that's a position"))
 }
 
 // No two of these are the same contact, though some look it. The first is no contact at all.

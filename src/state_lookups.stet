@@ -1,5 +1,45 @@
-// Why a walk over a slot's rows finds just its bookings, and where a new one goes among them.
+// The lookups that several features share, of the slots in a period and of a slot's bookings. The
+// lemmas below them show that a walk finds just those bookings, and where a new one goes.
 part of state
+
+pub type SlotsByTime = store.Iter<Text, Slot, store.InMemory, store.ByIndex<Moment>>
+
+// Returns the slots that start in a period, earliest first. Either end may be left open.
+pub fn State.slots_between(self, from: Moment?, before: Moment?) -> SlotsByTime {
+  earlier = @slots.all_by(it => it.starts).before(before)
+  if from is some(first) { earlier.from(first) } else { earlier }
+}
+
+// Every booking whose key has this slot's id, in the order of their own ids.
+pub spec fn State.stored_bookings(self, slot_id: Str) -> [Booking] {
+  @bookings.entries().filter(row => row.0.0 == slot_id).map(row => row.1)
+}
+
+pub fn State.bookings_in(self, slot_id: Str) -> List<Booking> {
+  claim result.size == @bookings.count_under(slot_id)
+  claim identical(result, @stored_bookings(slot_id))
+
+  // This is the walk's `values()`, written out so that the proof can see each row's key.
+  var found = List<Booking>()
+  spec var rows: [BookingRow] = []
+  for row in @bookings.all().under(slot_id) {
+    invariant identical(found, rows.map(it => it.1))
+    invariant are_in_order(self, slot_id, rows)
+    invariant every (key, _) in @bookings.entries() {
+      key.0 != slot_id or _rest.rows_left().has(key) or any it in rows { it.0 == key }
+    }
+
+    invariant every (key, _) in rows {
+      every left, _ in _rest.rows_left() { key < left }
+    }
+
+    found.push(row.value())
+    spec rows = rows + [(row.key(), row.value())]
+  }
+
+  proof rows_in_order_are_unique(self, slot_id, rows)
+  found
+}
 
 type BookingRow = ((Text, Text), Booking)
 
