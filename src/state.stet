@@ -1,13 +1,12 @@
-// The stored data, and the rules that every change to it has to pass.
+// The stored data, and the list of rules that every change to it has to pass.
 part state_lookups
 
 import sha256
 import server/saved_state { Tx }
 import server/store
 import ./basis
-import ./overbooking
-import ./predictions
 import ./risk { Chance }
+import ./rules
 import ./spelling
 import ./turnout { Category, MinHistory, Tally }
 
@@ -116,144 +115,93 @@ pub State is saved_state.Stored {
   // If a change breaks one of these, nothing is saved, whichever route made it.
   fn rules(before: State, after: State, edit tx: Tx) {
     // A new table won't compile until it's listed here.
-    State { policy, slots, bookings, tallies, bases: _ } = after
+    State { policy: _, slots: _, bookings: _, tallies: _, bases: _ } = after
 
-    policy_is_managers = policy == before.policy or tx.role >= manager_role
-    kept_policy_is_managers =
-      tx.keeps_rule("only the manager changes the policy", policy_is_managers)
+    // Rule 6 in NOTES.md, "Access".
+    kept_policy_is_managers = tx.keeps_rule(
+      "only the manager changes the policy",
+      rules.policy_is_managers(before, after, tx.role),
+    )
     proved require kept_policy_is_managers
 
-    // Whoever can add guides can get round the limit. Staff only give a slot its prediction.
-    schedule_is_managers = slots.all_changes(before.slots, (_, old_slot, slot) => {
-      tx.role >= manager_role
-        or (slot?.starts == old_slot?.starts and slot?.guides == old_slot?.guides)
-    })
-
-    kept_schedule_is_managers =
-      tx.keeps_rule("only the manager changes the schedule", schedule_is_managers)
+    kept_schedule_is_managers = tx.keeps_rule(
+      "only the manager changes the schedule",
+      rules.schedule_is_managers(before, after, tx.role),
+    )
     proved require kept_schedule_is_managers
 
-    within_limit = bookings.all_changes(before.bookings, ((slot_id, _), old_booking, _) => {
-      old_booking is not none
-        or (slots.get(slot_id) is some(slot)
-          and overbooking.risk_of(after, slot_id, slot) <= policy.max_risk)
-    })
-
-    kept_within_limit =
-      tx.keeps_rule("a new booking leaves its slot within the limit", within_limit)
-    proved require kept_within_limit
-
-    none_stranded =
-      slots.all_changes(before.slots, (id, _, _) => slots.has(id) or bookings.count_under(id) == 0)
-    kept_none_stranded = tx.keeps_rule("a slot that has bookings isn't removed", none_stranded)
-    proved require kept_none_stranded
-
-    attended_add_up = bookings.totals_match(
-      before.bookings,
-      key: booking => tally_key(booking.category),
-      amount: booking => if booking.attended == true { 1 } else { 0 },
-      totals: tallies,
-      totals_before: before.tallies,
-      total: tally => tally.attended,
+    // Rule 1 in NOTES.md, "The limit".
+    kept_new_booking_is_within_limit = tx.keeps_rule(
+      "a new booking leaves its slot within the limit",
+      rules.new_booking_is_within_limit(before, after),
     )
-    kept_attended_add_up = tx.keeps_rule("each visitor who came counts once", attended_add_up)
+    proved require kept_new_booking_is_within_limit
+
+    // Rule 7 in NOTES.md, "Accepted bookings".
+    kept_booked_slot_stays = tx.keeps_rule(
+      "a slot that has bookings isn't removed",
+      rules.booked_slot_stays(before, after),
+    )
+    proved require kept_booked_slot_stays
+
+    // Rule 4 in NOTES.md, "Attendance".
+    kept_attended_add_up =
+      tx.keeps_rule("each visitor who came counts once", rules.attended_add_up(before, after))
     proved require kept_attended_add_up
 
-    missed_add_up = bookings.totals_match(
-      before.bookings,
-      key: booking => tally_key(booking.category),
-      amount: booking => if booking.attended == false { 1 } else { 0 },
-      totals: tallies,
-      totals_before: before.tallies,
-      total: tally => tally.missed,
-    )
-    kept_missed_add_up = tx.keeps_rule("each visitor who didn't come counts once", missed_add_up)
+    kept_missed_add_up =
+      tx.keeps_rule("each visitor who didn't come counts once", rules.missed_add_up(before, after))
     proved require kept_missed_add_up
 
-    // The totals above would still match if an appointment were dropped along with its count.
-    completed_stay = bookings.all_changes(before.bookings, (_, old_booking, booking) => {
-      old_booking?.attended is none
-        or (booking?.attended is not none and booking?.category == old_booking?.category)
-    })
-
-    kept_completed_stay =
-      tx.keeps_rule("a completed appointment stays completed, in its category", completed_stay)
-    proved require kept_completed_stay
-
-    // Otherwise a no-show could be kept out of its category's figures before it's recorded.
-    begun_is_settled = bookings.all_changes(
-      before.bookings,
-      ((slot_id, _), old_booking, booking) => {
-        booking?.category == old_booking?.category
-          or not (before.slots.get(slot_id) is some(slot) and slot.has_begun(tx.now))
-      },
+    kept_completed_stay_completed = tx.keeps_rule(
+      "a completed appointment stays completed, in its category",
+      rules.completed_stay_completed(before, after),
     )
+    proved require kept_completed_stay_completed
 
-    kept_begun_is_settled = tx.keeps_rule(
+    // Rule 8 in NOTES.md, "Begun tours".
+    kept_begun_tour_keeps_bookings = tx.keeps_rule(
       "a tour that has begun keeps its bookings and their categories",
-      begun_is_settled,
+      rules.begun_tour_keeps_bookings(before, after, tx.now),
     )
-    proved require kept_begun_is_settled
+    proved require kept_begun_tour_keeps_bookings
 
-    // A later start would reopen the tour, and other guides would change whether it overflowed.
-    begun_is_fixed = slots.all_changes(before.slots, (_, old_slot, new_slot) => {
-      (some(earlier), some(slot)) = (old_slot, new_slot) else return true
-      not earlier.has_begun(tx.now)
-        or (slot.starts, slot.guides) == (earlier.starts, earlier.guides)
-    })
-
-    kept_begun_is_fixed =
-      tx.keeps_rule("a tour that has begun keeps its time and guides", begun_is_fixed)
-    proved require kept_begun_is_fixed
-
-    lead_is_fixed = bookings.all_changes(
-      before.bookings,
-      ((slot_id, _), old_booking, new_booking) => {
-        booking = new_booking else return true
-        if old_booking is some(earlier) { return booking.category.lead == earlier.category.lead }
-        slots.get(slot_id) is some(slot)
-          and booking.category.lead == turnout.lead_of(slot.starts - tx.now)
-      },
+    kept_begun_tour_keeps_schedule = tx.keeps_rule(
+      "a tour that has begun keeps its time and guides",
+      rules.begun_tour_keeps_schedule(before, after, tx.now),
     )
+    proved require kept_begun_tour_keeps_schedule
 
-    kept_lead_is_fixed =
-      tx.keeps_rule("a booking's lead is how far ahead it was made", lead_is_fixed)
+    // Rule 9 in NOTES.md, "Leads".
+    kept_lead_is_fixed = tx.keeps_rule(
+      "a booking's lead is how far ahead it was made",
+      rules.lead_is_fixed(before, after, tx.now),
+    )
     proved require kept_lead_is_fixed
 
-    // Otherwise its bookings' leads would no longer be how far ahead of it they were made.
-    booked_stay_put = slots.all_changes(before.slots, (id, old_slot, new_slot) => {
-      (some(earlier), some(slot)) = (old_slot, new_slot) else return true
-      slot.starts == earlier.starts or before.bookings.count_under(id) == 0
-    })
+    kept_booked_slot_keeps_time = tx.keeps_rule(
+      "a slot that has bookings keeps its time",
+      rules.booked_slot_keeps_time(before, after),
+    )
+    proved require kept_booked_slot_keeps_time
 
-    kept_booked_stay_put = tx.keeps_rule("a slot that has bookings keeps its time", booked_stay_put)
-    proved require kept_booked_stay_put
+    // Rule 5 in NOTES.md, "Predictions".
+    kept_attendance_has_prediction = tx.keeps_rule(
+      "a tour that has attendance has a prediction",
+      rules.attendance_has_prediction(before, after),
+    )
+    proved require kept_attendance_has_prediction
 
-    predicted_first = bookings.all_changes(before.bookings, ((slot_id, _), _, booking) => {
-      booking?.attended is none or slots.get(slot_id)?.prediction is not none
-    })
-
-    kept_predicted_first =
-      tx.keeps_rule("a tour that has attendance has a prediction", predicted_first)
-    proved require kept_predicted_first
-
-    prediction_is_final = slots.all_old_rows(before.slots, slot => slot.prediction is none)
-    kept_prediction_is_final =
-      tx.keeps_rule("a slot doesn't change once it has a prediction", prediction_is_final)
+    kept_prediction_is_final = tx.keeps_rule(
+      "a slot doesn't change once it has a prediction",
+      rules.prediction_is_final(before, after),
+    )
     proved require kept_prediction_is_final
 
-    // `before` has none of this change's attendance, so no tour is predicted from its own outcome.
-    predicted_blind = slots.all_changes(before.slots, (id, old_slot, new_slot) => {
-      saved = new_slot?.prediction else return true
-      old_slot is some(slot)
-        and slot.has_begun(tx.now)
-        and saved == predictions.for_tour(before, id, slot)
-    })
-
-    kept_predicted_blind = tx.keeps_rule(
+    kept_prediction_is_blind = tx.keeps_rule(
       "a tour is predicted once it has begun, from the earlier figures",
-      predicted_blind,
+      rules.prediction_is_blind(before, after, tx.now),
     )
-    proved require kept_predicted_blind
+    proved require kept_prediction_is_blind
   }
 }
