@@ -47,31 +47,39 @@ pub data Visitor { name: Name, contact: Contact }
 // needn't keep another copy of every booking's details.
 pub type Identity = [u8; 32]
 
-// Someone with no contact can't be told from others of that name, so has no identity.
-pub fn Visitor.identity(self) -> Identity? {
+// What a visitor's bookings are looked up by. The two are worked out together because the identity
+// needs the contact, and folding each contact twice adds seconds to a start with many bookings.
+data Lookup { contact: Text, identity: Identity }
+
+// Someone with no contact can't be told from others of that name, so can't be looked up.
+fn Visitor.lookup(self) -> Lookup? {
   contact = spelling.key(@contact)
   if contact.is_empty() { return none }
-  identity_of(spelling.key(@name), contact)
+
+  // Neither part can have a line break, so no other name and contact join to the same text.
+  identity = sha256.sha256("{spelling.key(@name)}\n{contact}")
+  Lookup { contact, identity }
 }
 
-fn identity_of(name_key: Str, contact_key: Str) -> Identity {
-  sha256.sha256("{name_key}\n{contact_key}")  // No key has a line break.
-}
+pub fn Visitor.identity(self) -> Identity? { @lookup()?.identity }
 
 // A booking is a completed appointment once `attended` says whether the visitor came.
 pub data Booking { visitor: Visitor, booked_at: Moment, category: Category, attended: Bool? = none }
 
-pub data BookingIndexes { contact: store.Index<Text>, identity: store.Index<Identity> }
+pub data BookingIndexes {
+  // A removal finds a contact's bookings by this. Bookings are kept for good, so it can't read them
+  // all while other changes wait for it.
+  contact: store.Index<Text>,
+  // A plan finds the slots that a visitor is already in by this. It hasn't the time to compare the
+  // details of everyone in the following week.
+  identity: store.Index<Identity>,
+}
 
 pub BookingIndexes is store.Indexes<(Text, Text), Booking> {
-  // Bookings are kept for good, so a removal can't read them all while other changes wait for it.
   fn add_keys(edit self, _key: (Text, Text), booking: Booking) {
-    contact = spelling.key(booking.visitor.contact)
-    if contact.is_empty() { return }
-    @contact.add(contact)
-
-    // Nor has a plan the time to compare the details of everyone in the following week.
-    @identity.add(identity_of(spelling.key(booking.visitor.name), contact))
+    lookup = booking.visitor.lookup() else return
+    @contact.add(lookup.contact)
+    @identity.add(lookup.identity)
   }
 }
 
