@@ -1,6 +1,6 @@
 import random
-import server/scenarios { TestClient, anonymous, start }
-import ./gym { hire, is_refused, with_server }
+import server/scenarios { TestClient, anonymous }
+import ./gym { hire, is_refused, set_policy, start_with_manager, with_server }
 
 with scenarios
 
@@ -32,10 +32,6 @@ test "someone who is removed is signed out, and the manager can't remove themsel
   })
 }
 
-fn start_with_manager(name: Str) {
-  start(["MANAGER_NAME={name}", "MANAGER_PASSWORD={name} password"])
-}
-
 test "a new manager can remove the one before" {
   with_server(() => {
     meg = gym.log_in("meg")
@@ -44,7 +40,7 @@ test "a new manager can remove the one before" {
     expect successor.delete("/staff/{successor.get("/staff").text_at("staff.0.id")}").status()
       == 204
     expect meg.patch("/policy", `{"max_risk":1}`).status() == 401
-    expect successor.patch("/policy", `{"max_risk":0.1}`).status() == 200
+    set_policy(successor, `{"max_risk":0.1}`)
   })
 }
 

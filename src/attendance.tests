@@ -2,7 +2,7 @@ import tasks
 import server/scenarios { move_clock }
 import ./gym {
   add_booking, add_slot, hire, is_refused, log_in, post_booking, put_attendance, reconfirm,
-  run_tour, same_day_figures, with_server,
+  record_all, report_from, run_tour, same_day_figures, set_policy, with_server,
 }
 
 with scenarios
@@ -50,7 +50,7 @@ test "an appointment counts once when several staff record it at the same time" 
 test "a slot opens once its category has enough history, and closes at the limit" {
   with_server(() => {
     meg = log_in("meg")
-    expect meg.patch("/policy", `{"max_risk":0.25,"min_history":4}`).status() == 200
+    set_policy(meg, `{"max_risk":0.25,"min_history":4}`)
     slot = add_slot(meg, 12h, 1)
     _ = add_booking(meg, slot)
 
@@ -72,7 +72,7 @@ test "a slot opens once its category has enough history, and closes at the limit
 test "a reconfirmation that takes a slot over the limit is saved, and the slot says so" {
   with_server(() => {
     meg = log_in("meg")
-    expect meg.patch("/policy", `{"max_risk":0.25,"min_history":4}`).status() == 200
+    set_policy(meg, `{"max_risk":0.25,"min_history":4}`)
     run_tour(meg, [true, false, false, false])
     run_tour(meg, [true, true, true, false], reconfirmed: true)
     figures = meg.get("/figures")
@@ -93,7 +93,7 @@ test "a reconfirmation that takes a slot over the limit is saved, and the slot s
 test "a tour keeps the risk that was predicted before its attendance was known" {
   with_server(() => {
     meg = log_in("meg")
-    expect meg.patch("/policy", `{"max_risk":0.25,"min_history":2}`).status() == 200
+    set_policy(meg, `{"max_risk":0.25,"min_history":2}`)
     run_tour(meg, [true, false])
     slot = add_slot(meg, 1h, 1)
     (first, second) = (add_booking(meg, slot), add_booking(meg, slot))
@@ -102,7 +102,7 @@ test "a tour keeps the risk that was predicted before its attendance was known" 
     expect put_attendance(meg, first, true).status() == 200
     expect meg.get(slot).text_at("status") == "awaiting_attendance"
     expect put_attendance(meg, second, true).status() == 200
-    expect meg.patch("/policy", `{"min_history":100}`).status() == 200
+    set_policy(meg, `{"min_history":100}`)
 
     shown = meg.get(slot)
     expect shown.text_at("status") == "completed" and shown.int_at("arrived") == 2
@@ -113,7 +113,7 @@ test "a tour keeps the risk that was predicted before its attendance was known" 
 test "in a prediction, a visitor who never reconfirmed has their own category's turnout" {
   with_server(() => {
     meg = log_in("meg")
-    expect meg.patch("/policy", `{"max_risk":0.25,"min_history":4}`).status() == 200
+    set_policy(meg, `{"max_risk":0.25,"min_history":4}`)
     run_tour(meg, [true, false, false, false])
     run_tour(meg, [true, true, true, false], reconfirmed: true)
 
@@ -124,8 +124,8 @@ test "in a prediction, a visitor who never reconfirmed has their own category's 
     move_clock(1h)
     expect meg.get(slot).json_at("risk") == "0.062500000"
 
-    for booking in booked { expect put_attendance(meg, booking, true).status() == 200 }
-    report = meg.get("/report?from={meg.get(slot).text_at("starts")}")
+    record_all(meg, booked)
+    report = report_from(meg, slot)
     expect report.json_at("predicted_overflows") == "0.062500000"
     expect report.json_at("categories.0.predicted_arrivals") == "0.500000000"
   })

@@ -4,7 +4,7 @@ import time
 import server/scenarios { anonymous, day, move_clock, power_loss, start }
 import ./gym {
   add_booking, add_slot, add_visitor, hire, is_refused, log_in, post_booking, put_attendance,
-  reconfirm, with_history, with_server,
+  reconfirm, set_policy, with_history, with_server,
 }
 
 with scenarios
@@ -13,7 +13,7 @@ test "with no history, a slot takes one booking for each guide" {
   with_server(() => {
     meg = log_in("meg")
     sam = hire(meg, "sam")
-    expect meg.patch("/policy", `{"max_risk":0.999999999}`).status() == 200
+    set_policy(meg, `{"max_risk":0.999999999}`)
     slot = add_slot(meg, day * 2, 2)
     first = post_booking(sam, slot)
     expect first.status() == 201 and first.text_at("lead") == "under_three_days"

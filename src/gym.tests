@@ -1,13 +1,30 @@
 // Steps for the scenes, which run the real server on a simulated network, disk and clock.
 import json
 import time
-import server/scenarios { Reply, TestClient, anonymous, as_user, move_clock }
+import server/scenarios { Reply, TestClient, anonymous, as_user, move_clock, start }
 import ./main
 
 pub fn with_server(scene: fn()) {
   settings = ["MANAGER_NAME=meg", "MANAGER_PASSWORD=meg password"]
   scenarios.run(main.main, settings: settings, scene)
 }
+
+// Starts or restarts the server, with this manager in its settings.
+pub fn start_with_manager(name: Str) {
+  start(["MANAGER_NAME={name}", "MANAGER_PASSWORD={name} password"])
+}
+
+// Runs the server on the files that an earlier release saved, and gives the scene a new manager.
+pub fn with_old_data(files: [(Str, [u8])], scene: fn(TestClient)) {
+  scenarios.run(main.main, autostart: false, scene: () => {
+    for (name, contents) in files { scenarios.write_file("data/{name}", contents) }
+    start_with_manager("max")
+    scene(log_in("max"))
+  })
+}
+
+// A scene's clock moves by whole milliseconds, so this may go a fraction of one past `to`.
+pub fn set_clock(to: Moment) { move_clock(to - Clock.now() + 999us) }
 
 pub fn log_in(name: Str) -> TestClient {
   as_user(name)
@@ -21,14 +38,31 @@ pub fn hire(manager: TestClient, name: Str) -> TestClient {
   log_in(name)
 }
 
+pub fn set_policy(manager: TestClient, body: Str) {
+  expect manager.patch("/policy", body).status() == 200
+}
+
 pub fn post_slot(client: TestClient, starts: Moment, guides: Int) -> Reply {
   body = json.object().put("starts", time.format(starts)).put("guides", guides).finish()
   client.post("/slots", body)
 }
 
 // Returns the new slot's path.
+pub fn add_slot_at(manager: TestClient, starts: Moment, guides: Int) -> Text {
+  "/slots/{post_slot(manager, starts, guides).text_at("id")}"
+}
+
+// Returns the new slot's path.
 pub fn add_slot(manager: TestClient, ahead: Duration, guides: Int) -> Text {
-  "/slots/{post_slot(manager, Clock.now() + ahead, guides).text_at("id")}"
+  add_slot_at(manager, Clock.now() + ahead, guides)
+}
+
+pub fn patch_guides(client: TestClient, slot: Str, guides: Int) -> Reply {
+  client.patch(slot, json.object().put("guides", guides).finish())
+}
+
+pub fn set_guides(manager: TestClient, slot: Str, guides: Int) {
+  expect patch_guides(manager, slot, guides).status() == 200
 }
 
 pub fn post_booking(client: TestClient, slot: Str) -> Reply {
@@ -54,6 +88,11 @@ pub fn texts_at(reply: Reply, list: Str, field: Str) -> List<Text> {
   List.filled_by(reply.int_at("{list}.size"), i => reply.text_at("{list}.{i}.{field}"))
 }
 
+// Returns one field of each of a slot's bookings.
+pub fn listed(client: TestClient, slot: Str, field: Str) -> List<Text> {
+  texts_at(client.get("{slot}/bookings"), "bookings", field)
+}
+
 pub fn post_move(client: TestClient, booking: Str, to_slot: Str) -> Reply {
   client.post("{booking}/move", json.object().put("to", id_of(to_slot)).finish())
 }
@@ -66,19 +105,34 @@ pub fn put_attendance(client: TestClient, booking: Str, attended: Bool) -> Reply
   client.put("{booking}/attendance", json.object().put("attended", attended).finish())
 }
 
-// Runs a tour that's booked an hour ahead, with a guide for everyone and no contacts. That takes an
-// hour.
-pub fn run_tour(manager: TestClient, attendance: [Bool], reconfirmed: Bool = false) {
-  slot = add_slot(manager, 1h, attendance.size)
-  booked = attendance.map(_ => add_visitor(manager, slot, "Vic Visitor"))
-  if reconfirmed {
-    for booking in booked { reconfirm(manager, booking) }
+pub fn record_all(client: TestClient, bookings: [Text], attended: Bool = true) {
+  for booking in bookings {
+    expect put_attendance(client, booking, attended).status() == 200
   }
+}
 
+// Adds a slot an hour ahead, and returns the paths of its bookings, which have no contacts.
+pub fn book_tour(manager: TestClient, guides: Int, visitors: Size) -> List<Text> {
+  slot = add_slot(manager, 1h, guides)
+  List.filled_by(visitors, _ => add_visitor(manager, slot, "Vic Visitor"))
+}
+
+// Lets the hour pass until that tour begins, and records who came.
+pub fn hold_tour(manager: TestClient, booked: [Text], attendance: [Bool]) {
   move_clock(1h)
   for i, booking in booked {
     expect put_attendance(manager, booking, attendance[i]).status() == 200
   }
+}
+
+// Books and holds a tour that has a guide for everyone.
+pub fn run_tour(manager: TestClient, attendance: [Bool], reconfirmed: Bool = false) {
+  booked = book_tour(manager, guides: attendance.size, visitors: attendance.size)
+  if reconfirmed {
+    for booking in booked { reconfirm(manager, booking) }
+  }
+
+  hold_tour(manager, booked, attendance)
 }
 
 // Gives the scene the manager, and a limit of 0.25. A booking under a day ahead has a turnout of
@@ -86,7 +140,7 @@ pub fn run_tour(manager: TestClient, attendance: [Bool], reconfirmed: Bool = fal
 pub fn with_history(scene: fn(TestClient)) {
   with_server(() => {
     meg = log_in("meg")
-    expect meg.patch("/policy", `{"max_risk":0.25}`).status() == 200
+    set_policy(meg, `{"max_risk":0.25}`)
     run_tour(meg, List.filled_by(20, i => i < 4))
     run_tour(meg, List.filled_by(20, i => i < 16), reconfirmed: true)
     scene(meg)
@@ -102,6 +156,11 @@ pub fn same_day_figures(client: TestClient, reconfirmed: Bool = false) -> (Int, 
   figures = client.get("/figures")
   category = if reconfirmed { "categories.1" } else { "categories.0" }
   (figures.int_at("{category}.attended"), figures.int_at("{category}.missed"))
+}
+
+// Returns the report on a slot and all that start after it.
+pub fn report_from(manager: TestClient, slot: Str) -> Reply {
+  manager.get("/report?from={manager.get(slot).text_at("starts")}")
 }
 
 pub fn is_refused(reply: Reply, status: Int, code: Str) -> Bool {

@@ -6,8 +6,9 @@ import server/request_search
 import server/scenarios { Reply, TestClient, anonymous, day, move_clock, power_loss, start }
 import server/two_worlds
 import ./gym {
-  add_booking, add_slot, add_visitor, hire, log_in, post_booking, post_move, post_removal,
-  post_slot, put_attendance, reconfirm, run_tour, same_day_figures, with_server,
+  add_booking, add_slot, add_visitor, hire, log_in, patch_guides, post_booking, post_move,
+  post_removal, post_slot, put_attendance, reconfirm, run_tour, same_day_figures, set_clock,
+  set_policy, with_server,
 }
 
 with scenarios
@@ -15,7 +16,7 @@ with scenarios
 test "the policy, bookings, figures and predictions outlast a power failure" {
   with_server(() => {
     meg = log_in("meg")
-    expect meg.patch("/policy", `{"max_risk":0.25,"min_history":2}`).status() == 200
+    set_policy(meg, `{"max_risk":0.25,"min_history":2}`)
     run_tour(meg, [true, false])
     slot = add_slot(meg, 1h, 1)
     reconfirm(meg, add_booking(meg, slot))
@@ -66,7 +67,7 @@ test "whatever fails, each appointment counts once" {
     if replies[1].end is :status(200) { expect missed == 1 }
 
     // One fault sets the clock back to before the tour, when attendance is rightly refused.
-    if Clock.now() < begun { move_clock(begun - Clock.now()) }
+    if Clock.now() < begun { set_clock(begun) }
     for i in 0..2 {
       expect put_attendance(meg, booked[i], i == 0).status() == 200
     }
@@ -78,7 +79,7 @@ test "whatever fails, each appointment counts once" {
 // Everyone at the gym shares its data, so the two "customers" of these tests are just more staff.
 fn set_up_staff(name: Str) -> Customer {
   meg = log_in("meg")
-  expect meg.patch("/policy", `{"max_risk":0.25,"min_history":2}`).status() == 200
+  set_policy(meg, `{"max_risk":0.25,"min_history":2}`)
   run_tour(meg, [true, false])
   same_password =
     json.object().put("old_password", "{name} password").put("new_password", "{name} password")
@@ -128,7 +129,7 @@ fn use_managers_routes(client: TestClient, slot: Str, person: Str) -> List<Int> 
   replies = [
     client.patch("/policy", `{"max_risk":0.5}`),
     post_slot(client, Clock.now() + 1h, 1),
-    client.patch(slot, `{"guides":9}`),
+    patch_guides(client, slot, 9),
     client.delete(slot),
     client.get("/report"),
     client.get("/staff"),

@@ -5,7 +5,8 @@ import random
 import time
 import server/scenarios { Reply, TestClient, move_clock }
 import ./gym {
-  id_of, log_in, post_move, post_removal, post_slot, put_attendance, texts_at, with_server,
+  add_slot_at, id_of, log_in, patch_guides, post_move, post_removal, put_attendance, set_policy,
+  texts_at, with_server,
 }
 import ./typing { retyped_contact }
 
@@ -120,19 +121,18 @@ fn Model.change_policy(edit self, meg: TestClient, edit rng: random.Rng) {
   // No share of a few visitors is this close to one of these limits, so floats are enough.
   @limit = [0.0, 0.1234, 0.3456, 0.5678, 0.8765][rng.below(5)]
   @min_history = [1, 3, 3, 10][rng.below(4)]
-  body = "\{\"max_risk\":{@limit},\"min_history\":{@min_history}}"
-  expect meg.patch("/policy", body).status() == 200
+  set_policy(meg, "\{\"max_risk\":{@limit},\"min_history\":{@min_history}}")
 }
 
 fn Model.add_tour(edit self, meg: TestClient, hours_ahead: Int, guides: Int) {
   // The odd minutes keep tours apart, and away from the boundaries between leads.
   starts = Clock.now() + 1h * hours_ahead + 30m + 1s * @tours.size
-  path = "/slots/{post_slot(meg, starts, guides).text_at("id")}"
+  path = add_slot_at(meg, starts, guides)
   @tours.push(Tour { path, starts, guides })
 }
 
 fn Model.set_guides(edit self, meg: TestClient, tour: Int, guides: Int) {
-  reply = meg.patch(@tours[tour].path, json.object().put("guides", guides).finish())
+  reply = patch_guides(meg, @tours[tour].path, guides)
   if is_done(reply, @is_upcoming(tour)) { @tours[tour].guides = guides }
 }
 

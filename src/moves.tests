@@ -1,17 +1,14 @@
 // A move leaves the visitor with exactly one of the two bookings.
 import tasks
 import time
-import server/scenarios { TestClient, anonymous, day, move_clock, power_loss, start }
+import server/scenarios { anonymous, day, move_clock, power_loss, start }
 import ./gym {
-  add_booking, add_slot, add_visitor, hire, id_of, is_refused, log_in, post_booking, post_move,
-  put_attendance, reconfirm, same_day_figures, texts_at, with_history, with_server,
+  add_booking, add_slot, add_visitor, hire, id_of, is_refused, listed, log_in, post_booking,
+  post_move, reconfirm, record_all, same_day_figures, set_guides, set_policy, with_history,
+  with_server,
 }
 
 with scenarios
-
-fn listed(client: TestClient, slot: Str, field: Str) -> List<Text> {
-  texts_at(client.get("{slot}/bookings"), "bookings", field)
-}
 
 test "a move makes a new booking from that moment, which counts once, and a retry repeats it" {
   with_history(meg => {
@@ -42,9 +39,7 @@ test "a move makes a new booking from that moment, which counts once, and a retr
     expect post_move(sam, ann, b).status() == 404
 
     move_clock(3h)
-    for booking in [bo, "{b}/bookings/{moved.text_at("id")}"] {
-      expect put_attendance(sam, booking, true).status() == 200
-    }
+    record_all(sam, [bo, "{b}/bookings/{moved.text_at("id")}"])
 
     expect same_day_figures(sam) == (6, 16)
     later = sam.get("/figures")
@@ -97,7 +92,7 @@ test "a move is refused for the first reason that applies, and that changes noth
 test "a slot that has 500 bookings takes a move only once one is canceled" {
   set_time_limit(120s)
   with_history(meg => {
-    expect meg.patch("/policy", `{"max_risk":1}`).status() == 200
+    set_policy(meg, `{"max_risk":1}`)
     (a, b) = (add_slot(meg, 2h, 1), add_slot(meg, 3h, 1))
     ann = add_visitor(meg, a, "Ann")
     in_b = List.filled_by(500, _ => add_booking(meg, b))
@@ -116,7 +111,7 @@ test "a visitor can be moved out of a slot that stays over the limit" {
     meg = log_in("meg")
     (a, b) = (add_slot(meg, 2h, 3), add_slot(meg, 1h, 1))
     booked = List.filled_by(3, _ => add_booking(meg, a))
-    expect meg.patch(a, `{"guides":1}`).status() == 200
+    set_guides(meg, a, 1)
     expect post_move(meg, booked[0], b).status() == 201
     expect meg.get(a).text_at("status") == "over_limit"
   })

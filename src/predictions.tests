@@ -1,32 +1,19 @@
 // A tour is judged by the figures and the policy as they stood just before it began.
 import tasks
 import time
-import server/scenarios { Reply, TestClient, day, kill, move_clock, power_loss, start }
-import ./gym { add_booking, log_in, post_slot, put_attendance, same_day_figures, with_server }
-import ./main
+import server/scenarios { TestClient, day, kill, power_loss, start }
+import ./gym {
+  add_booking, add_slot_at, listed, log_in, put_attendance, record_all, report_from,
+  same_day_figures, set_clock, set_guides, set_policy, with_old_data, with_server,
+}
 
 with scenarios
 
 data Tour { path: Text, starts: Moment, bookings: List<Text> }
 
 fn add_tour(meg: TestClient, starts: Moment, guides: Int, booked: Size) -> Tour {
-  path = "/slots/{post_slot(meg, starts, guides).text_at("id")}"
+  path = add_slot_at(meg, starts, guides)
   Tour { path, starts, bookings: List.filled_by(booked, _ => add_booking(meg, path)) }
-}
-
-// A scene's clock moves by whole milliseconds, so this may go a fraction of one past `to`.
-fn set_clock(to: Moment) { move_clock(to - Clock.now() + 999us) }
-
-fn set_policy(meg: TestClient, body: Str) { expect meg.patch("/policy", body).status() == 200 }
-
-fn record(meg: TestClient, bookings: [Text], attended: Bool = true) {
-  for booking in bookings {
-    expect put_attendance(meg, booking, attended).status() == 200
-  }
-}
-
-fn report_from(meg: TestClient, tour: Tour) -> Reply {
-  meg.get("/report?from={time.format(tour.starts)}")
 }
 
 fn risk_shown(meg: TestClient, tour: Tour) -> Text { meg.get(tour.path).json_at("risk") }
@@ -40,8 +27,8 @@ fn with_tour(scene: fn(TestClient, Tour, Tour)) {
     ten = time.parse("2027-03-01T10:00:00Z") else panic("that's a time")
     history = add_tour(meg, ten, guides: 20, booked: 20)
     set_clock(ten)
-    record(meg, history.bookings[..10])
-    record(meg, history.bookings[10..], attended: false)
+    record_all(meg, history.bookings[..10])
+    record_all(meg, history.bookings[10..], attended: false)
     scene(meg, history, add_tour(meg, ten + 2h, guides: 1, booked: 2))
   })
 }
@@ -49,10 +36,10 @@ fn with_tour(scene: fn(TestClient, Tour, Tour)) {
 // Records that tour, and expects it to be judged as `with_tour` left it.
 fn expect_judged_as_booked(meg: TestClient, tour: Tour) {
   expect risk_shown(meg, tour) == "0.250000000"
-  record(meg, tour.bookings)
+  record_all(meg, tour.bookings)
   expect risk_shown(meg, tour) == "0.250000000"
 
-  report = report_from(meg, tour)
+  report = report_from(meg, tour.path)
   expect report.json_at("predicted_overflows") == "0.250000000"
   expect report.int_at("actual_overflows") == 1 and report.int_at("tours_over_limit") == 0
   expect report.json_at("categories.0.predicted_arrivals") == "1.000000000"
@@ -90,9 +77,9 @@ test "raising the limit doesn't hide a tour that began over it" {
     set_policy(meg, `{"max_risk":0.1}`)
     set_clock(tour.starts + 10m)
     set_policy(meg, `{"max_risk":0.5}`)
-    record(meg, tour.bookings)
+    record_all(meg, tour.bookings)
 
-    report = report_from(meg, tour)
+    report = report_from(meg, tour.path)
     expect report.json_at("predicted_overflows") == "0.250000000"
     expect report.int_at("tours_over_limit") == 1
   })
@@ -103,12 +90,12 @@ test "tours can be recorded in either order" {
   with_tour((meg, _, tour) => {
     later = add_tour(meg, tour.starts + 1h, guides: 5, booked: 5)
     set_clock(later.starts)
-    record(
+    record_all(
       meg,
       if is_in_order { tour.bookings + later.bookings } else { later.bookings + tour.bookings },
     )
 
-    report = report_from(meg, tour)
+    report = report_from(meg, tour.path)
     expect report.int_at("tours") == 2 and report.int_at("tours_over_limit") == 0
     expect report.json_at("predicted_overflows") == "0.250000000"
     expect report.json_at("categories.0.predicted_arrivals") == "3.500000000"
@@ -119,14 +106,14 @@ test "tours can be recorded in either order" {
 
 test "a correction is in a tour's prediction only if it was made before the tour began" {
   with_tour((meg, history, tour) => {
-    record(meg, history.bookings[..2], attended: false)
+    record_all(meg, history.bookings[..2], attended: false)
     set_clock(tour.starts)
-    record(meg, history.bookings[..2])
+    record_all(meg, history.bookings[..2])
     expect risk_shown(meg, tour) == "0.160000000"
     expect meg.get("/figures").json_at("categories.0.turnout") == "0.500000000"
 
-    record(meg, tour.bookings)
-    expect report_from(meg, tour).json_at("categories.0.predicted_arrivals") == "0.800000000"
+    record_all(meg, tour.bookings)
+    expect report_from(meg, tour.path).json_at("categories.0.predicted_arrivals") == "0.800000000"
   })
 }
 
@@ -138,9 +125,9 @@ test "a tour that a fast clock passed opens again, and is predicted as it really
     expect meg.get(tour.path).text_at("status") == "open"
     third = add_booking(meg, tour.path)
     set_clock(tour.starts)
-    record(meg, tour.bookings + [third])
+    record_all(meg, tour.bookings + [third])
 
-    report = report_from(meg, tour)
+    report = report_from(meg, tour.path)
     expect report.json_at("predicted_overflows") == "0.500000000"
     expect report.json_at("categories.0.predicted_arrivals") == "1.500000000"
     expect report.int_at("tours_over_limit") == 0
@@ -156,8 +143,8 @@ test "a tour keeps its prediction if the clock goes back, but nothing is saved b
     expect risk_shown(meg, tour) == "1.000000000"
 
     set_clock(tour.starts + 1h)
-    expect meg.patch(later.path, `{"guides":2}`).status() == 200
-    expect meg.patch(later.path, `{"guides":1}`).status() == 200
+    set_guides(meg, later.path, 2)
+    set_guides(meg, later.path, 1)
     set_clock(tour.starts + day * 2)
     expect risk_shown(meg, later) == "1.000000000"
     expect_judged_as_booked(meg, tour)
@@ -186,10 +173,7 @@ test "a tour keeps its prediction when the policy and the figures are changed at
 const old_data = embed "../test/old_data/"
 
 test "in old data, predictions stay, and a tour that has begun takes that data's figures and policy" {
-  scenarios.run(main.main, autostart: false, scene: () => {
-    for (name, contents) in old_data { scenarios.write_file("data/{name}", contents) }
-    start(["MANAGER_NAME=max", "MANAGER_PASSWORD=max password"])
-    manager = log_in("max")
+  with_old_data(old_data, manager => {
     set_policy(manager, `{"min_history":50}`)
 
     slots = manager.get("/slots")
@@ -198,11 +182,10 @@ test "in old data, predictions stay, and a tour that has begun takes that data's
     expect manager.get("/report").json_at("categories.0.predicted_arrivals") == "21.000000000"
 
     path = "/slots/{slots.text_at("slots.2.id")}"
-    listed = manager.get("{path}/bookings")
     expect_judged_as_booked(manager, Tour {
       path,
       starts: time.parse(slots.text_at("slots.2.starts")) else panic("a slot shows its start"),
-      bookings: List.filled_by(2, i => "{path}/bookings/{listed.text_at("bookings.{i}.id")}"),
+      bookings: listed(manager, path, "id").map(id => "{path}/bookings/{id}"),
     })
   })
 }

@@ -1,7 +1,7 @@
 import server/scenarios { Reply, TestClient, anonymous, move_clock }
 import ./gym {
-  add_booking, add_slot, add_visitor, hire, id_of, is_refused, log_in, post_move, post_slot,
-  put_attendance, reconfirm, with_history, with_server,
+  add_booking, add_slot, add_slot_at, add_visitor, hire, id_of, is_refused, log_in, post_move,
+  post_slot, put_attendance, reconfirm, set_guides, set_policy, with_history, with_server,
 }
 import ./moves
 import ./turnout { Category, Tally }
@@ -25,10 +25,6 @@ fn moves(reply: Reply) -> List<(Text, Text)> {
     slot = if is_offered { "/slots/{reply.text_at("moves.{i}.to")}" } else { "" }
     (reply.text_at("moves.{i}.booking.name"), slot)
   })
-}
-
-fn set_guides(meg: TestClient, slot: Str, guides: Int) {
-  expect meg.patch(slot, "\{\"guides\":{guides}}").status() == 200
 }
 
 fn add_three(meg: TestClient, slot: Str) -> (Text, Text, Text) {
@@ -91,8 +87,8 @@ test "a plan moves as few as it can, counts the moves above, and works" {
 test "a plan offers only later slots within 168 hours, and still lists those who have none" {
   with_history(meg => {
     starts = Clock.now() + 48h
-    a = "/slots/{post_slot(meg, starts, 2).text_at("id")}"
-    last = "/slots/{post_slot(meg, starts + 168h, 1).text_at("id")}"
+    a = add_slot_at(meg, starts, 2)
+    last = add_slot_at(meg, starts + 168h, 1)
     for later in [-1h, 168h + 1ms, 169h] {
       expect post_slot(meg, starts + later, 1).status() == 201
     }
@@ -188,10 +184,10 @@ test "a slot may need from no guides to 100, or more than it can have" {
     meg = log_in("meg")
     slot = add_slot(meg, 1h, 1)
     expect figures(get_plan(meg, slot)) == (0.0, "0", 0.0)
-    expect meg.patch("/policy", `{"max_risk":1}`).status() == 200
+    set_policy(meg, `{"max_risk":1}`)
     booked = List.filled_by(101, _ => add_booking(meg, slot))
     expect figures(get_plan(meg, slot)) == (1.0, "0", 1.0)
-    expect meg.patch("/policy", `{"max_risk":0.5}`).status() == 200
+    set_policy(meg, `{"max_risk":0.5}`)
     expect figures(get_plan(meg, slot)) == (1.0, "null", 0.0)
     expect meg.delete(booked[0]).status() == 204
     expect figures(get_plan(meg, slot)) == (1.0, "100", 0.0)

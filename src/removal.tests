@@ -7,10 +7,10 @@ import server/scenarios {
 }
 import ./bookings
 import ./gym {
-  add_slot, add_visitor, hire, id_of, is_refused, log_in, post_booking, post_move, post_removal,
-  put_attendance, reconfirm, same_day_figures, texts_at, with_history, with_server,
+  add_slot, add_visitor, hire, id_of, is_refused, listed, log_in, post_booking, post_move,
+  post_removal, put_attendance, reconfirm, same_day_figures, set_clock, texts_at, with_history,
+  with_old_data, with_server,
 }
-import ./main
 
 with scenarios
 
@@ -18,10 +18,6 @@ fn removed(client: TestClient, contact: Str) -> Int {
   reply = post_removal(client, contact)
   expect reply.status() == 200
   reply.int_at("removed")
-}
-
-fn listed(client: TestClient, slot: Str, field: Str) -> List<Text> {
-  texts_at(client.get("{slot}/bookings"), "bookings", field)
 }
 
 fn risk_and_status(client: TestClient, slot: Str) -> (Text, Text) {
@@ -107,10 +103,7 @@ test "stray spaces and invisible marks don't hide a contact from a removal" {
 const old_contacts = embed "../test/old_contacts/"
 
 test "nor do they in old data" {
-  scenarios.run(main.main, autostart: false, scene: () => {
-    for (name, contents) in old_contacts { scenarios.write_file("data/{name}", contents) }
-    start(["MANAGER_NAME=max", "MANAGER_PASSWORD=max password"])
-    manager = log_in("max")
+  with_old_data(old_contacts, manager => {
     slots = texts_at(manager.get("/slots"), "slots", "id")
     move_clock(2h)
     expect_ann_to_go(manager, "/slots/{slots[0]}", "/slots/{slots[1]}")
@@ -232,11 +225,10 @@ test "a removal cancels a booking until its tour starts, and only erases it from
     _ = add_visitor(meg, a, "Ann", "555 0100")
     _ = add_visitor(meg, a, "Bo", "555 0101")
     starts = time.parse(meg.get(a).text_at("starts")) else panic("a slot shows its start")
-    move_clock(starts - 500ms - Clock.now())
+    set_clock(starts - 500ms)
     expect removed(meg, "555 0100") == 1 and meg.get(a).int_at("booked") == 1
 
-    // A scene's clock moves by whole milliseconds.
-    move_clock(starts + 999us - Clock.now())
+    set_clock(starts)
     expect removed(meg, "555 0101") == 1 and meg.get(a).int_at("booked") == 1
     expect listed(meg, a, "name") == ["(removed)"] and listed(meg, a, "contact") == [""]
   })

@@ -1,8 +1,9 @@
 import time
 import server/scenarios { TestClient, move_clock }
 import ./gym {
-  add_booking, add_slot, add_visitor, hire, log_in, put_attendance, reconfirm, run_tour,
-  with_history, with_server,
+  add_booking, add_slot, add_visitor, book_tour, hire, hold_tour, log_in, patch_guides,
+  put_attendance, reconfirm, record_all, report_from, run_tour, set_policy, with_history,
+  with_server,
 }
 
 with scenarios
@@ -10,7 +11,7 @@ with scenarios
 test "the report sets each prediction beside what happened" {
   with_server(() => {
     meg = log_in("meg")
-    expect meg.patch("/policy", `{"max_risk":0.25,"min_history":4}`).status() == 200
+    set_policy(meg, `{"max_risk":0.25,"min_history":4}`)
     run_tour(meg, [true, true, false, false])  // With no history, all four are predicted to come.
     after_first = time.format(Clock.now() + 1m)
 
@@ -19,7 +20,7 @@ test "the report sets each prediction beside what happened" {
     (first, second) = (add_booking(meg, slot), add_booking(meg, slot))
     reconfirm(meg, second)
     move_clock(1h)
-    for booking in [first, second] { expect put_attendance(meg, booking, true).status() == 200 }
+    record_all(meg, [first, second])
 
     report = meg.get("/report")
     expect report.int_at("tours") == 2 and report.int_at("tours_over_limit") == 1
@@ -62,14 +63,12 @@ test "the report leaves out tours that are empty, still to come or only partly r
 
 test "an overflow shows as soon as it's known, and moves over once its tour is fully recorded" {
   with_history(meg => {
-    expect meg.patch("/policy", `{"max_risk":0.7}`).status() == 200
+    set_policy(meg, `{"max_risk":0.7}`)
     (a, b) = (add_slot(meg, 2h, 1), add_slot(meg, 3h, 1))
     in_a = List.filled_by(4, _ => add_booking(meg, a))
     in_b = List.filled_by(2, _ => add_booking(meg, b))
     move_clock(3h)
-    for booking in in_a[..3] + in_b[..1] {
-      expect put_attendance(meg, booking, true).status() == 200
-    }
+    record_all(meg, in_a[..3] + in_b[..1])
 
     expect counts_from(meg, a) == ([0, 0, 0], [2, 1, 2])
     expect counts_from(meg, b) == ([0, 0, 0], [1, 0, 0])
@@ -80,11 +79,11 @@ test "an overflow shows as soon as it's known, and moves over once its tour is f
 
 test "a correction takes back an overflow of a tour that still awaits attendance" {
   with_history(meg => {
-    expect meg.patch("/policy", `{"max_risk":0.7}`).status() == 200
+    set_policy(meg, `{"max_risk":0.7}`)
     a = add_slot(meg, 2h, 1)
     booked = List.filled_by(4, _ => add_booking(meg, a))
     move_clock(2h)
-    for booking in booked[..3] { expect put_attendance(meg, booking, true).status() == 200 }
+    record_all(meg, booked[..3])
 
     expect put_attendance(meg, booked[0], false).status() == 200
     expect counts_from(meg, a) == ([0, 0, 0], [1, 1, 1])
@@ -97,13 +96,13 @@ test "a tour that begins with no guides leaves all who came unattended" {
   with_history(meg => {
     a = add_slot(meg, 2h, 2)
     booked = ["Ann", "Bo"].map(name => add_visitor(meg, a, name))
-    expect meg.patch(a, `{"guides":0}`).json_at("risk") == "0.750000000"
+    expect patch_guides(meg, a, 0).json_at("risk") == "0.750000000"
     move_clock(2h)
     expect meg.get(a).json_at("risk") == "0.360000000"
-    for booking in booked { expect put_attendance(meg, booking, true).status() == 200 }
+    record_all(meg, booked)
 
     expect counts_from(meg, a) == ([1, 1, 2], [0, 0, 0])
-    report = meg.get("/report?from={meg.get(a).text_at("starts")}")
+    report = report_from(meg, a)
     expect report.int_at("tours_over_limit") == 1 and report.int_at("idle_guides") == 0
     expect report.json_at("predicted_overflows") == "0.360000000"
   })
@@ -112,7 +111,7 @@ test "a tour that begins with no guides leaves all who came unattended" {
 // Returns the tours, overflows and unattended visitors from a slot's start on: first of the tours
 // that are fully recorded, and then of the others.
 fn counts_from(manager: TestClient, slot: Str) -> (List<Int>, List<Int>) {
-  report = manager.get("/report?from={manager.get(slot).text_at("starts")}")
+  report = report_from(manager, slot)
   (
     ["tours", "actual_overflows", "unattended_visitors"].map(field => report.int_at(field)),
     ["tours", "overflows", "unattended"].map(field => report.int_at("{field}_awaiting_attendance")),
@@ -122,7 +121,7 @@ fn counts_from(manager: TestClient, slot: Str) -> (List<Int>, List<Int>) {
 test "the report adds up tours that are under, exactly at and over the limit" {
   with_server(() => {
     meg = log_in("meg")
-    expect meg.patch("/policy", `{"min_history":2}`).status() == 200
+    set_policy(meg, `{"min_history":2}`)
     run_tour(meg, [true, false])
 
     // Each visitor has a chance of 1/2, so with one guide the risk is 11/16, exactly the limit.
@@ -147,7 +146,7 @@ test "the report adds up tours that are under, exactly at and over the limit" {
 test "a recorded tour keeps its risk and its place in the report if the clock is set back" {
   with_server(() => {
     meg = log_in("meg")
-    expect meg.patch("/policy", `{"min_history":2}`).status() == 200
+    set_policy(meg, `{"min_history":2}`)
     run_overbooked_tour(meg, guides: 1, attendance: [true, false], max_risk: "1")
     (report, slots) = (meg.get("/report"), meg.get("/slots"))
     expect report.int_at("tours") == 1 and slots.json_at("slots.0.risk") == "1.000000000"
@@ -159,12 +158,8 @@ test "a recorded tour keeps its risk and its place in the report if the clock is
 
 // Takes the bookings at any risk, and then sets the limit that the tour is judged by.
 fn run_overbooked_tour(manager: TestClient, guides: Int, attendance: [Bool], max_risk: Str) {
-  expect manager.patch("/policy", `{"max_risk":1}`).status() == 200
-  slot = add_slot(manager, 1h, guides)
-  booked = attendance.map(_ => add_booking(manager, slot))
-  expect manager.patch("/policy", "\{\"max_risk\":{max_risk}}").status() == 200
-  move_clock(1h)
-  for i, booking in booked {
-    expect put_attendance(manager, booking, attendance[i]).status() == 200
-  }
+  set_policy(manager, `{"max_risk":1}`)
+  booked = book_tour(manager, guides, visitors: attendance.size)
+  set_policy(manager, "\{\"max_risk\":{max_risk}}")
+  hold_tour(manager, booked, attendance)
 }

@@ -2,7 +2,8 @@ import json
 import time
 import server/scenarios { anonymous, day, move_clock }
 import ./gym {
-  add_booking, add_slot, is_refused, log_in, post_booking, post_slot, with_history, with_server,
+  add_booking, add_slot, is_refused, log_in, patch_guides, post_booking, post_slot, report_from,
+  with_history, with_server,
 }
 
 with scenarios
@@ -53,17 +54,17 @@ test "a slot closes when it's full, and follows its number of guides" {
     _ = add_booking(meg, slot)
     expect meg.get(slot).text_at("status") == "closed"
 
-    expect meg.patch(slot, `{"guides":2}`).text_at("status") == "open"
+    expect patch_guides(meg, slot, 2).text_at("status") == "open"
     _ = add_booking(meg, slot)
 
-    short_staffed = meg.patch(slot, `{"guides":1}`)
+    short_staffed = patch_guides(meg, slot, 1)
     expect short_staffed.text_at("status") == "over_limit"
     expect short_staffed.json_at("risk") == "1.000000000" and short_staffed.int_at("booked") == 2
     expect is_refused(post_booking(meg, slot), 409, "too_risky")
 
     move_clock(day)
     expect meg.get(slot).text_at("status") == "awaiting_attendance"
-    expect is_refused(meg.patch(slot, `{"guides":2}`), 409, "tour_begun")
+    expect is_refused(patch_guides(meg, slot, 2), 409, "tour_begun")
   })
 }
 
@@ -99,10 +100,10 @@ test "a tour that begins with no bookings is completed, isn't reported, and can 
     shown = meg.get(a)
     expect shown.text_at("status") == "completed" and shown.json_at("risk") == "0.000000000"
 
-    report = meg.get("/report?from={shown.text_at("starts")}")
+    report = report_from(meg, a)
     expect report.int_at("tours") == 0 and report.int_at("tours_awaiting_attendance") == 0
     expect report.int_at("idle_guides") == 0
-    expect is_refused(meg.patch(a, `{"guides":1}`), 409, "tour_begun")
+    expect is_refused(patch_guides(meg, a, 1), 409, "tour_begun")
     expect meg.delete(a).status() == 204
   })
 }
