@@ -8,7 +8,7 @@ const now = Moment.epoch()
 const next_week = Category { lead: :a_week_or_more, reconfirmed: false }
 
 // A gym with one slot, a week away. Half of those who book that far ahead have come.
-fn gym(guides: state.Guides, max_risk: Chance) -> State {
+fn state_with_slot(guides: state.Guides, max_risk: Chance) -> State {
   var gym_state = State { policy: state.Policy { max_risk } }
   gym_state.slots.insert("slot", Slot { starts: now + 168h, guides })
   gym_state.tallies.put(tally_key(next_week), Tally { attended: 10, missed: 10 })
@@ -35,25 +35,25 @@ fn fill(take state: State, at: Moment = now) -> (Int, Text) {
 
 test "a slot is overbooked up to the limit, and no further" {
   // With two guides, three visitors make the risk 1/8, and four make it 5/16.
-  expect fill(gym(2, 0)) == (2, "too_risky")
-  expect fill(gym(2, 0.124999999)) == (2, "too_risky")
-  expect fill(gym(2, 0.125)) == (3, "too_risky")
-  expect fill(gym(2, 0.312499999)) == (3, "too_risky")
-  expect fill(gym(2, 0.3125)) == (4, "too_risky")
+  expect fill(state_with_slot(2, 0)) == (2, "too_risky")
+  expect fill(state_with_slot(2, 0.124999999)) == (2, "too_risky")
+  expect fill(state_with_slot(2, 0.125)) == (3, "too_risky")
+  expect fill(state_with_slot(2, 0.312499999)) == (3, "too_risky")
+  expect fill(state_with_slot(2, 0.3125)) == (4, "too_risky")
 }
 
 test "a booking in a category with no history of its own is assumed to show up" {
-  expect fill(gym(2, 0.3125), now + 1ms) == (2, "too_risky")
+  expect fill(state_with_slot(2, 0.3125), now + 1ms) == (2, "too_risky")
 }
 
 test "some bookings are refused at any limit" {
-  expect fill(gym(0, 1)) == (0, "no_guides")
-  expect fill(gym(2, 1), now + 168h) == (0, "tour_begun")
-  expect fill(gym(2, 1)) == (500, "too_many_bookings")
+  expect fill(state_with_slot(0, 1)) == (0, "no_guides")
+  expect fill(state_with_slot(2, 1), now + 168h) == (0, "tour_begun")
+  expect fill(state_with_slot(2, 1)) == (500, "too_many_bookings")
 }
 
 test "a slot has as many places left as the bookings that it goes on to accept" {
-  gym_state = gym(each(0, 2, 100), each(0, 0.3125, 1))
+  gym_state = state_with_slot(each(0, 2, 100), each(0, 0.3125, 1))
   at = now + each(0s, 1ms, 168h)
   slot = gym_state.slots.get("slot") else panic("the gym has that slot")
   (accepted, _) = fill(copy gym_state, at)

@@ -37,7 +37,7 @@ fn booking() -> Booking {
 const tour_starts = Moment.epoch() + 1h
 
 // A gym with one slot, which has two guides and one booking.
-fn gym() -> State {
+fn state_with_booking() -> State {
   var state = State {}
   state.slots.insert("slot", Slot { starts: tour_starts, guides: 2 })
   state.bookings.insert(("slot", "a"), booking())
@@ -60,10 +60,14 @@ test "only the manager adds, removes, moves or staffs a slot" {
 
 test "a new booking leaves its slot within the limit" {
   rule = "a new booking leaves its slot within the limit"
-  expect broken_rule(gym(), state => state.bookings.insert(("slot", "b"), booking())) == ""
-  expect broken_rule(gym(), state => state.bookings.insert(("nowhere", "b"), booking())) == rule
+  expect broken_rule(state_with_booking(), state => state.bookings.insert(("slot", "b"), booking()))
+    == ""
   expect broken_rule(
-    gym(),
+    state_with_booking(),
+    state => state.bookings.insert(("nowhere", "b"), booking()),
+  ) == rule
+  expect broken_rule(
+    state_with_booking(),
     state => for id in ["b", "c"] { state.bookings.insert(("slot", id), booking()) },
   ) == rule
 }
@@ -71,18 +75,21 @@ test "a new booking leaves its slot within the limit" {
 test "a booking's lead is how far ahead it was made" {
   rule = "a booking's lead is how far ahead it was made"
   early = Booking { ..booking(), category: Category { ..walk_in, lead: :under_a_week } }
-  expect broken_rule(gym(), state => state.bookings.insert(("slot", "b"), early)) == rule
-  expect broken_rule(gym(), state => state.bookings.put(("slot", "a"), early)) == rule
+  expect broken_rule(state_with_booking(), state => state.bookings.insert(("slot", "b"), early))
+    == rule
+  expect broken_rule(state_with_booking(), state => state.bookings.put(("slot", "a"), early))
+    == rule
 }
 
 test "a slot that has bookings keeps its time" {
   rule = "a slot that has bookings keeps its time"
   moved = Slot { starts: tour_starts + each(192h, 1us, -30m), guides: 2 }
-  expect broken_rule(gym(), state => state.slots.put("slot", moved), manager_role) == rule
+  expect broken_rule(state_with_booking(), state => state.slots.put("slot", moved), manager_role)
+    == rule
 }
 
 test "a slot that has bookings isn't removed" {
-  expect broken_rule(gym(), state => state.slots.remove("slot"), manager_role)
+  expect broken_rule(state_with_booking(), state => state.slots.remove("slot"), manager_role)
     == "a slot that has bookings isn't removed"
 }
 
@@ -95,7 +102,7 @@ fn record_as(edit state: State, attended: Bool, counted_in: Category, tally: Tal
 }
 
 fn broken_at_tour(make_edit: fn(edit State)) -> Text {
-  broken_rule(gym(), make_edit, now: tour_starts)
+  broken_rule(state_with_booking(), make_edit, now: tour_starts)
 }
 
 test "each completed appointment counts once, in its own category" {
@@ -120,7 +127,7 @@ test "attendance needs a prediction, which is then final" {
 
   expect unpredicted == "a tour that has attendance has a prediction"
 
-  var recorded = gym()
+  var recorded = state_with_booking()
   record_as(edit recorded, true, walk_in, Tally { attended: 1 })
   revised = broken_rule(recorded, state => {
     _ = state.slots.update("slot", slot => slot.prediction = Prediction { ..no_risk, risk: 1 })
@@ -132,10 +139,11 @@ test "attendance needs a prediction, which is then final" {
 test "a tour isn't predicted early, or from its own outcome" {
   rule = "a tour is predicted once it has begun, from the earlier figures"
   no_show = Tally { missed: 1 }
-  expect broken_rule(gym(), state => record_as(edit state, false, walk_in, no_show)) == rule
+  expect broken_rule(state_with_booking(), state => record_as(edit state, false, walk_in, no_show))
+    == rule
 
   // This no-show takes the category's turnout from 1 to 1/2.
-  var with_history = gym()
+  var with_history = state_with_booking()
   with_history.policy.min_history = 1
   with_history.tallies.put(tally_key(walk_in), Tally { attended: 1 })
   (chance, expected) = each((Chance(1), ""), (Chance(0.5), rule))
@@ -151,7 +159,7 @@ test "a tour isn't predicted early, or from its own outcome" {
 test "a completed appointment isn't dropped or moved, even along with its count" {
   rule = "a completed appointment stays completed, in its category"
   (attended, tally) = each((true, Tally { attended: 1 }), (false, Tally { missed: 1 }))
-  var recorded = gym()
+  var recorded = state_with_booking()
   record_as(edit recorded, attended, walk_in, tally)
 
   deleted = broken_rule(recorded, state => {
@@ -176,7 +184,7 @@ test "a completed appointment isn't dropped or moved, even along with its count"
 }
 
 test "a completed appointment's attendance and visitor can be corrected" {
-  var recorded = gym()
+  var recorded = state_with_booking()
   record_as(edit recorded, true, walk_in, Tally { attended: 1 })
   corrected = broken_rule(recorded, state => {
     record_as(edit state, false, walk_in, Tally { missed: 1 })
@@ -191,24 +199,31 @@ test "a tour's bookings can change until the moment it begins" {
   (now, expected) = each((tour_starts - 1ms, ""), (tour_starts, rule))
   added = Booking { ..booking(), booked_at: now }
   reconfirmed = Booking { ..booking(), category: Category { ..walk_in, reconfirmed: true } }
-  expect broken_rule(gym(), state => state.bookings.insert(("slot", "b"), added), now: now)
+  expect broken_rule(
+    state_with_booking(),
+    state => state.bookings.insert(("slot", "b"), added),
+    now: now,
+  ) == expected
+  expect broken_rule(
+    state_with_booking(),
+    state => state.bookings.put(("slot", "a"), reconfirmed),
+    now: now,
+  ) == expected
+  expect broken_rule(state_with_booking(), state => state.bookings.remove(("slot", "a")), now: now)
     == expected
-  expect broken_rule(gym(), state => state.bookings.put(("slot", "a"), reconfirmed), now: now)
-    == expected
-  expect broken_rule(gym(), state => state.bookings.remove(("slot", "a")), now: now) == expected
 }
 
 test "a tour's guides, and an empty one's time, can change until the moment it begins" {
   rule = "a tour that has begun keeps its time and guides"
   (now, expected) = each((tour_starts - 1ms, ""), (tour_starts, rule))
   slot = each(Slot { starts: tour_starts + 1h, guides: 2 }, Slot { starts: tour_starts, guides: 3 })
-  var before = gym()
+  var before = state_with_booking()
   if slot.starts != tour_starts and now < tour_starts { before.bookings.remove(("slot", "a")) }
   expect broken_rule(before, state => state.slots.put("slot", slot), manager_role, now) == expected
 }
 
 test "bookings are found by their whole contact, in any case and however its accents were typed" {
-  var state = gym()
+  var state = state_with_booking()
 
   // The last one grows the most when it's folded, and still has to fit in an index's key.
   longest = "\u{1d160}".repeat(300)
@@ -227,7 +242,7 @@ test "bookings are found by their whole contact, in any case and however its acc
 }
 
 // Each booking is alone in a slot, whose id is its position in `contacts`.
-fn gym_with(contacts: [Text]) -> State {
+fn state_with_contacts(contacts: [Text]) -> State {
   var state = State {}
   for i, contact in contacts {
     visitor = Visitor { name: "Vic", contact }
@@ -266,7 +281,7 @@ const look_alikes: List<Text> = [
 test "however contacts were typed, one finds all that are the same and no other" (seed: u64) {
   var rng = random.new(seed)
   meant = List.filled_by(40, _ => rng.below(look_alikes.size))
-  state = gym_with(meant.map(which => retyped_contact(look_alikes[which], edit rng)))
+  state = state_with_contacts(meant.map(which => retyped_contact(look_alikes[which], edit rng)))
   for which, contact in look_alikes {
     same = List.filled_by(meant.size, i => i).filter(i => meant[i] == which and contact != "")
     expect positions_with(state, retyped_contact(contact, edit rng)) == same
@@ -292,7 +307,7 @@ test "in every alphabet, a letter finds its other cases, and never another lette
     .filter(text => text.char_list().count(c => unicode.is_letter(c)) > 1)
   expect spelled_out.has("ss") and letters.has('ß')
 
-  state = gym_with(letters.map(c => "{c}") + spelled_out)
+  state = state_with_contacts(letters.map(c => "{c}") + spelled_out)
   var cases = Map<Char, List<Int>>()
   for i, c in letters { cases.get_or_insert(unicode.fold_char(c), []).push(i) }
   for c in letters {
