@@ -13,12 +13,18 @@ import ./typing { retyped_contact }
 data Forecast { risk: F64, limit: F64 }
 data Tour { path: Text, starts: Moment, guides: Int, forecast: Forecast? = none }
 
+data Details { name: Text = "", contact: Text = "" }
+
+// The model matches people by what was meant. The server only hears and shows what was typed.
+data Person { meant: Details = Details {}, typed: Details = Details {} }
+
+fn typed_exactly(details: Details) -> Person { Person { meant: details, typed: details } }
+
 data Visit {
   path: Text,
   tour: Int,
   lead: Int,
-  name: Text = "",
-  contact: Text = "",
+  person: Person = Person {},
   reconfirmed: Bool = false,
   forecast_chance: F64 = 0.0,
   came: Bool? = none,
@@ -144,35 +150,32 @@ fn Model.has_room(self, tour: Int) -> Bool {
   @is_upcoming(tour) and @tours[tour].guides > 0 and @risk(tour, [@newcomer(tour)]) <= @limit
 }
 
-data Person { name: Text, contact: Text }
-
-fn Model.book(edit self, meg: TestClient, tour: Int) {
-  // Several visits share each contact, and some contacts contain others.
-  person = Person { name: "Vic", contact: "{@visits.size % 13}@example.com" }
-  @book_person(meg, tour, person, typed: person)
+// Several of these visitors share each contact, and some contacts contain others.
+fn numbered_visitor(number: Int) -> Person {
+  typed_exactly(Details { name: "Vic", contact: "{number % 13}@example.com" })
 }
 
-// Books one of a few people who keep coming back, and whose details are never typed the same way.
-fn Model.book_regular(edit self, meg: TestClient, tour: Int, edit rng: random.Rng) {
+// Draws one of a few people who keep coming back, and whose details are never typed the same way.
+fn draw_regular(edit rng: random.Rng) -> Person {
   name: Text = if rng.below(2) == 0 { "Ann Lee" } else { "Zoë" }
   contact: Text = ["", "555 0100", "555 0100", "zoë@example.com"][rng.below(4)]
-  @book_person(meg, tour, Person { name, contact }, typed: Person {
+  typed = Details {
     name: retyped_contact(name, edit rng),
     contact: retyped_contact(contact, edit rng),
-  })
+  }
+
+  Person { meant: Details { name, contact }, typed }
 }
 
-// The model keeps who was meant, and the server only hears what was typed.
-fn Model.book_person(edit self, meg: TestClient, tour: Int, person: Person, typed: Person) {
+fn Model.book(edit self, meg: TestClient, tour: Int, person: Person) {
   path = copy @tours[tour].path
   (visit, has_room) = (@newcomer(tour), @has_room(tour))
   expect (meg.get(path).text_at("status") == "open") == has_room
 
-  body = json.object().put("name", typed.name).put("contact", typed.contact).finish()
+  body = json.object().put("name", person.typed.name).put("contact", person.typed.contact).finish()
   reply = meg.post("{path}/bookings", body)
   if is_done(reply, has_room) {
-    Person { name, contact } = person
-    @visits.push(Visit { ..visit, name, contact, path: "{path}/bookings/{reply.text_at("id")}" })
+    @visits.push(Visit { ..visit, person, path: "{path}/bookings/{reply.text_at("id")}" })
     if @risk(tour) > 0.0 { @overbooked += 1 }
   }
 }
@@ -183,8 +186,8 @@ fn Model.move(edit self, meg: TestClient, at: Int, to: Int) {
   if to == from {
     expect reply.status() == 400
   } else if is_done(reply, @is_upcoming(from) and @has_room(to)) {
-    Visit { name, contact, .. } = @visits.remove(at)
-    @visits.push(Visit { ..visit, name, contact, path: "{path}/bookings/{reply.text_at("id")}" })
+    person = @visits.remove(at).person
+    @visits.push(Visit { ..visit, person, path: "{path}/bookings/{reply.text_at("id")}" })
     @moved += 1
   }
 }
@@ -192,14 +195,14 @@ fn Model.move(edit self, meg: TestClient, at: Int, to: Int) {
 // Removes a contact, and compares who is then listed in every tour.
 fn Model.remove(edit self, meg: TestClient, contact: Str) {
   expect post_removal(meg, contact.upper_ascii()).int_at("removed")
-    == @visits.count(visit => visit.contact == contact)
+    == @visits.count(visit => visit.person.meant.contact == contact)
   for at in reverse 0..@visits.size {
-    if @visits[at].contact != contact { continue }
+    if @visits[at].person.meant.contact != contact { continue }
     if @is_upcoming(@visits[at].tour) {
       _ = @visits.remove(at)
       @deleted += 1
     } else {
-      @visits[at].contact = ""
+      @visits[at].person = typed_exactly(Details { name: "(removed)", contact: "" })
       @erased += 1
     }
   }
@@ -207,11 +210,8 @@ fn Model.remove(edit self, meg: TestClient, contact: Str) {
   for tour in 0..@tours.size {
     (listed, visits) = (meg.get("{@tours[tour].path}/bookings"), @visits_to(tour))
     expect texts_at(listed, "bookings", "id") == visits.map(visit => id_of(visit.path))
-    for i, visit in visits {
-      name = if visit.contact == "" { "(removed)" } else { "Vic" }
-      expect listed.text_at("bookings.{i}.name") == name
-      expect listed.text_at("bookings.{i}.contact") == visit.contact
-    }
+    expect texts_at(listed, "bookings", "name") == visits.map(it => copy it.person.typed.name)
+    expect texts_at(listed, "bookings", "contact") == visits.map(it => copy it.person.typed.contact)
   }
 }
 
@@ -334,7 +334,8 @@ test "the server agrees with a plain model" with scenarios {
       model.change_policy(meg, edit rng)
       model.add_tour(meg, [2, 2, 30, 30, 80, 170][rng.below(6)], rng.below(6))
       for _ in 0..8 {
-        model.book(meg, max(model.tours.size - 1 - rng.below(3) * rng.below(3), 0))
+        tour = max(model.tours.size - 1 - rng.below(3) * rng.below(3), 0)
+        model.book(meg, tour, numbered_visitor(model.visits.size))
       }
 
       for _ in 0..12 { model.change_visit(meg, edit rng) }
@@ -409,8 +410,8 @@ fn Model.to_ask(self, tour: Int, kept: [Text]) -> List<Text> {
 
 // Returns the tours that have a visit with this one's name and contact.
 fn Model.tours_holding(self, visit: Visit) -> List<Int> {
-  if visit.contact == "" { return [] }
-  @visits.filter(it => (it.name, it.contact) == (visit.name, visit.contact)).map(it => it.tour)
+  if visit.person.meant.contact == "" { return [] }
+  @visits.filter(it => it.person.meant == visit.person.meant).map(it => it.tour)
 }
 
 fn Model.to_offer(self, tour: Int, except: [Int]) -> Int? {
@@ -466,9 +467,9 @@ test "a plan agrees with the model, and works" with scenarios {
       // The sooner of those two often has slots to offer, and the later one seldom does.
       newest = model.tours.size - 1
       tour = if rng.below(4) == 0 { newest } else { newest - 1 }
-      for _ in 0..6 { model.book_regular(meg, tour, edit rng) }
+      for _ in 0..6 { model.book(meg, tour, draw_regular(edit rng)) }
       for _ in 0..4 {
-        model.book_regular(meg, max(newest - rng.below(6), 0), edit rng)
+        model.book(meg, max(newest - rng.below(6), 0), draw_regular(edit rng))
       }
 
       for at in 0..model.visits.size {
@@ -488,8 +489,9 @@ test "a plan agrees with the model, and works" with scenarios {
     }
 
     model.expect_same(log_in("meg"), edit rng)
+    model.remove(log_in("meg"), "555 0100")
   })
 
   // Otherwise the run would show very little.
-  expect model.moved > 5 and model.unplaced > 0 and model.passed_over > 0
+  expect model.moved > 5 and model.unplaced > 0 and model.passed_over > 0 and model.erased > 0
 }
