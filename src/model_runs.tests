@@ -6,7 +6,7 @@ import ./gym { log_in, with_server }
 import ./model { Details, Person, typed_exactly }
 import ./model_comparisons { expect_same }
 import ./model_requests { Run }
-import ./typing { retyped_contact }
+import ./spelling_variants { retyped_detail }
 
 // Several of these visitors share each contact, and some contacts contain others.
 fn numbered_visitor(number: Int) -> Person {
@@ -18,8 +18,8 @@ fn draw_regular(edit rng: random.Rng) -> Person {
   name: Text = if rng.below(2) == 0 { "Ann Lee" } else { "Zoë" }
   contact: Text = ["", "555 0100", "555 0100", "zoë@example.com"][rng.below(4)]
   typed = Details {
-    name: retyped_contact(name, edit rng),
-    contact: retyped_contact(contact, edit rng),
+    name: retyped_detail(name, edit rng),
+    contact: retyped_detail(contact, edit rng),
   }
 
   Person { meant: Details { name, contact }, typed }

@@ -13,8 +13,8 @@ pub fn add_routes(edit router: http.Router<Text>) {
 
 spec fn has_contact(booking: Booking?, contact: Str) -> Bool {
   booking is some(it)
-    and spelling.key(contact) != ""
-    and spelling.key(it.visitor.contact) == spelling.key(contact)
+    and spelling.comparable(contact) != ""
+    and spelling.comparable(it.visitor.contact) == spelling.comparable(contact)
 }
 
 // Returns the keys of the bookings that have this whole contact, in any slot.
@@ -29,7 +29,7 @@ pub fn keys_with_contact(state: State, contact: Str) -> List<(Text, Text)> {
 
   claim result.size == state.bookings.entries().count(row => has_contact(row.1, contact))
 
-  keys = state.bookings.all_with_key(it => it.contact, spelling.key(contact)).keys()
+  keys = state.bookings.all_with_key(it => it.contact, spelling.comparable(contact)).keys()
   spec stored = state.bookings.entries().filter(row => has_contact(row.1, contact))
   prove every key: (Text, Text) {
     keys.has(key) == has_contact(state.bookings.row(key), contact)

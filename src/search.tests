@@ -1,7 +1,7 @@
 import random
 import server/scenarios { Reply, TestClient, anonymous, move_clock }
 import ./gym { add_slot, add_visitor, hire, id_of, log_in, put_attendance, texts_at, with_server }
-import ./typing { retyped }
+import ./spelling_variants { retyped }
 
 with scenarios
 

@@ -1,5 +1,12 @@
 // Says which ways of typing a name or a contact count as the same. Details are stored as they were
-// typed, and these forms are only for comparing them.
+// typed, and these two forms are only for comparing them:
+//
+// - `comparable` is for matching a whole name or contact, as a removal and a plan do. It's the
+//   stricter, since a false match would cancel someone else's booking.
+// - `searchable` is for finding part of one, as a search does.
+//
+// Both ignore invisible marks, the kind and amount of white space between words, case, and whether
+// an accent was typed as one character or two. The accents themselves count.
 import unicode
 
 // Drops invisible marks, and turns each run of white space into one ordinary space.
@@ -18,20 +25,24 @@ fn visible(text: Str) -> Text {
 // Whether there's anything here but white space and invisible marks.
 pub fn has_content(text: Str) -> Bool { not visible(text).is_blank() }
 
-// Two contacts are the same just if this returns the same for both. It's empty for no contact.
-pub fn key(text: Str) -> Text {
+// Two names, or two contacts, are the same just if this returns the same for both. It drops spaces
+// at the ends, so it's empty for a blank text. Case is folded one letter for one letter, so "ß"
+// doesn't match "ss".
+pub fn comparable(text: Str) -> Text {
   claim if text == "" { result == "" }
 
   if text.is_empty() { return "" }
 
-  // This accent would fold to a letter of its own, so that "ᾳ" matched "αι".
+  // This accent would fold to a letter of its own, so that "ᾳ" matched "αι". So only the text
+  // around it is folded.
   iota_below = "\u{345}"
   decomposed = unicode.nfd(visible(text).trim())
   unicode.nfc(decomposed.split_text(iota_below).map(unicode.fold_simple).join(iota_below))
 }
 
-// A search finds a text if this form of the text contains this form of the search. It treats more
-// as the same than `key` does, but keeps spaces at the ends, so that "Ann " doesn't find Joanna.
+// A search finds a text if this form of the text contains this form of the search. Unlike
+// `comparable`, it takes "ß" for "ss", all apostrophes for one, and the Turkish i's for "i". It
+// keeps spaces at the ends, so that "Ann " doesn't find Joanna.
 pub fn searchable(text: Str) -> Text {
   var merged = "", is_on_i = false
   for c in unicode.fold_full(unicode.nfd(visible(text))).chars {

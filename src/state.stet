@@ -53,11 +53,11 @@ data Lookup { contact: Text, identity: Identity }
 
 // Someone with no contact can't be told from others of that name, so can't be looked up.
 fn Visitor.lookup(self) -> Lookup? {
-  contact = spelling.key(@contact)
+  contact = spelling.comparable(@contact)
   if contact.is_empty() { return none }
 
   // Neither part can have a line break, so no other name and contact join to the same text.
-  identity = sha256.sha256("{spelling.key(@name)}\n{contact}")
+  identity = sha256.sha256("{spelling.comparable(@name)}\n{contact}")
   Lookup { contact, identity }
 }
 

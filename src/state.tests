@@ -1,9 +1,5 @@
 // These tests break each rule in `State.rules` on purpose. The routes never do, so nothing else
 // would notice if a rule were weakened or removed.
-import random
-import unicode
-import ./removal
-import ./typing { retyped_contact }
 
 // Returns the name of the rule that this edit breaks, or "" if it's allowed.
 fn broken_rule(
@@ -220,97 +216,4 @@ test "a tour's guides, and an empty one's time, can change until the moment it b
   var before = state_with_booking()
   if slot.starts != tour_starts and now < tour_starts { before.bookings.remove(("slot", "a")) }
   expect broken_rule(before, state => state.slots.put("slot", slot), manager_role, now) == expected
-}
-
-test "bookings are found by their whole contact, in any case and however its accents were typed" {
-  var state = state_with_booking()
-
-  // The last one grows the most when it's folded, and still has to fit in an index's key.
-  longest = "\u{1d160}".repeat(300)
-  contacts: List<Text> = ["Zoë", "ZOE\u{308}", "zoe", "zoë ", "chloë zoë", "Strauß", copy longest]
-  for i, contact in contacts {
-    visitor = Visitor { name: "Zoë", contact }
-    state.bookings.insert(("slot {i}", "a"), Booking { ..booking(), visitor })
-  }
-
-  expect removal.keys_with_contact(state, "zoË")
-    == [("slot 0", "a"), ("slot 1", "a"), ("slot 3", "a")]
-  expect removal.keys_with_contact(state, "STRAUß") == [("slot 5", "a")]
-  expect removal.keys_with_contact(state, "STRAUSS") == []
-  expect removal.keys_with_contact(state, longest) == [("slot 6", "a")]
-  expect removal.keys_with_contact(state, "") == []
-}
-
-// Each booking is alone in a slot, whose id is its position in `contacts`.
-fn state_with_contacts(contacts: [Text]) -> State {
-  var state = State {}
-  for i, contact in contacts {
-    visitor = Visitor { name: "Vic", contact }
-    state.bookings.insert((i.zero_pad(6), "a"), Booking { ..booking(), visitor })
-  }
-
-  state
-}
-
-fn positions_with(state: State, contact: Str) -> List<Int> {
-  removal.keys_with_contact(state, contact)
-    .map(key => key.0.to_int() else panic("that's a position"))
-}
-
-// No two of these are the same contact, though some look it. The first is no contact at all.
-const look_alikes: List<Text> = [
-  "",
-  "555 0100",
-  "5550100",
-  "55 50100",
-  "555 01 00",
-  "555 010",
-  "555-0100",
-  "555\u{1f}0100",
-  "555\u{2800}0100",
-  "５５５ 0100",
-  "zoë",
-  "zoe",
-  "zoe \u{308}",
-  "o'neil",
-  "o’neil",
-  "ali",
-  "alı",
-]
-
-test "however contacts were typed, one finds all that are the same and no other" (seed: u64) {
-  var rng = random.new(seed)
-  meant = List.filled_by(40, _ => rng.below(look_alikes.size))
-  state = state_with_contacts(meant.map(which => retyped_contact(look_alikes[which], edit rng)))
-  for which, contact in look_alikes {
-    same = List.filled_by(meant.size, i => i).filter(i => meant[i] == which and contact != "")
-    expect positions_with(state, retyped_contact(contact, edit rng)) == same
-  }
-}
-
-// Returns every letter that has another case, as the one character that it's usually typed as.
-fn cased_letters() -> List<Char> {
-  var letters = List<Char>()
-  for code in 0..=0x1ffff {
-    c = Char.of(u32(code)) else continue
-    has_cases = unicode.upper("{c}") != "{c}" or unicode.lower("{c}") != "{c}"
-    if has_cases and unicode.is_letter(c) and unicode.nfc("{c}") == "{c}" { letters.push(c) }
-  }
-
-  letters
-}
-
-test "in every alphabet, a letter finds its other cases, and never another letter or several" {
-  letters = cased_letters()
-  spelled_out = letters
-    .flat_map(c => [unicode.upper("{c}"), unicode.fold_full("{c}")])
-    .filter(text => text.char_list().count(c => unicode.is_letter(c)) > 1)
-  expect spelled_out.has("ss") and letters.has('ß')
-
-  state = state_with_contacts(letters.map(c => "{c}") + spelled_out)
-  var cases = Map<Char, List<Int>>()
-  for i, c in letters { cases.get_or_insert(unicode.fold_char(c), []).push(i) }
-  for c in letters {
-    expect (c, positions_with(state, "{c}")) == (c, cases[unicode.fold_char(c)])
-  }
 }

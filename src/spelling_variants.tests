@@ -1,4 +1,5 @@
-// The different ways in which one text may be typed or pasted, for the tests that draw cases.
+// Helpers that retype a name, a contact or a search in ways that shouldn't change what it matches.
+// There are no tests here.
 import random
 import unicode
 
@@ -36,8 +37,8 @@ fn invisible_marks(edit rng: random.Rng) -> Text {
   marks
 }
 
-// Returns the text in any of the ways that make no difference to a removal.
-pub fn retyped_contact(contact: Str, edit rng: random.Rng) -> Text {
-  cased = if rng.chance(0.5) { contact.upper_ascii() } else { copy contact }
+// Returns a name or a contact in any of the ways that make no difference to a removal or a plan.
+pub fn retyped_detail(detail: Str, edit rng: random.Rng) -> Text {
+  cased = if rng.chance(0.5) { detail.upper_ascii() } else { copy detail }
   retyped("{" ".repeat(rng.below(2))}{cased}{" ".repeat(rng.below(2))}", edit rng)
 }
