@@ -165,11 +165,14 @@ stays begun, and keeps its prediction.
 
 **If the clock passes a tour's start more than once,** the tour takes the figures and the policy as
 they were left by the last change that was saved while the clock showed a time before that start.
-Any change to the policy, a slot, a booking or attendance counts. So after putting a fast clock
-right, save one, and upcoming tours will also take whatever was changed while it was fast.
+Any change to the policy, a slot, a booking or attendance counts, and so do adding a member of staff
+and a removal that matches nothing. So after putting a fast clock right, save one, and upcoming
+tours will also take whatever was changed while it was fast.
 
 ## Limits
 
+- **Staff can get a refused booking in by taking a reconfirmation back for a moment.** The booking
+  is accepted at the lower risk, and the slot is `over_limit` once the reconfirmation is put back.
 - **Predictions, leads, a key's day and erasure from the files all go by the machine's clock.** A
   lead that was taken under a wrong clock stays wrong, and can understate a slot's risk. After a
   jump of over a day, a retry can book twice. Details saved under a fast clock can stay in the files

@@ -3,8 +3,8 @@ import tasks
 import time
 import server/scenarios { TestClient, day, kill, power_loss, start }
 import ./gym {
-  add_booking, add_slot_at, listed, log_in, put_attendance, record_all, report_from,
-  same_day_figures, set_clock, set_guides, set_policy, with_old_data, with_server,
+  add_booking, add_slot_at, hire, listed, log_in, post_removal, put_attendance, record_all,
+  report_from, same_day_figures, set_clock, set_guides, set_policy, with_old_data, with_server,
 }
 
 with scenarios
@@ -148,6 +148,25 @@ test "a tour keeps its prediction if the clock goes back, but nothing is saved b
     set_clock(tour.starts + day * 2)
     expect risk_shown(meg, later) == "1.000000000"
     expect_judged_as_booked(meg, tour)
+  })
+}
+
+test "if the clock goes back, even a change that touches no tour renews an unrecorded prediction" {
+  is_hiring = each(false, true)
+  with_tour((meg, _, tour) => {
+    set_clock(tour.starts + 10m)
+    set_policy(meg, stricter)
+    expect risk_shown(meg, tour) == "0.250000000"
+
+    set_clock(tour.starts - 1h)
+    if is_hiring {
+      _ = hire(meg, "sam")
+    } else {
+      expect post_removal(meg, "nobody").int_at("removed") == 0
+    }
+
+    set_clock(tour.starts + 20m)
+    expect risk_shown(meg, tour) == "1.000000000"
   })
 }
 
