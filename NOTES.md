@@ -48,7 +48,6 @@ These are the ones that neither SPEC.md nor README.md gives.
 Turnouts and the report:
 
 - All history counts equally, however old it is.
-- The turnout that a booking has until its tour begins is `turnout_before_tour` in the figures.
 - A canceled booking is deleted, and isn't a completed appointment. That goes for a move's old
   booking too, and for one that a removal deletes. Nor is a booking completed if its attendance is
   never recorded, so a tour that didn't take place can be left unrecorded.
@@ -61,9 +60,6 @@ Slots:
 - A new slot has to start in the future, by the end of 9999 in UTC, and no two start at the same
   moment.
 - Slots have no length. It's for the manager to keep apart those that need the same guides.
-- A reconfirmation, fewer guides, newer figures or a lower limit is saved even if it takes a slot
-  over the limit. The slot then shows as `over_limit` and takes no bookings, and nobody is canceled
-  automatically.
 - If a tour begins with its guides at 0, the report counts all who came as unattended, even if that
   was only meant to stop bookings.
 

@@ -1,41 +1,92 @@
 # Carefully Overbooked Gym Tours
 
-An HTTP service that overbooks a gym's sales tours according to past attendance, while keeping the
-chance of an unattended visitor below the manager's limit.
+Many people who book a tour of a gym never come, which leaves its sales staff idle. This HTTP
+service lets a gym book more visitors than it has guides, but only as far as its own attendance
+records make that safe.
 
-Each guide looks after one visitor. A booking's *category* is how far ahead it was made (under a
-day, under three days, under a week, or more) and whether it was reconfirmed. A category's *turnout*
-is the share of its completed appointments to which the visitor came, or 100% until it has
-`min_history` of them. A slot's *risk* is the chance that more visitors arrive than it has guides,
-if each comes independently. A slot is open while one more booking would keep that at or below
-`max_risk`. NOTES.md has the finer rules and the open questions.
+The manager adds time slots, and says what chance they'll accept that a visitor is left without a
+guide. Staff book visitors and record who came. The service learns from that how many tend to come,
+and refuses any booking that would take a slot past the manager's limit. A report then compares what
+it predicted with what happened. Its three main promises are proved, as
+[the last section](#whats-proved-and-whats-only-tested) explains.
+
+## Running it
+
+Build the server, and start it on an empty folder of data. The first start creates the manager's
+account.
+
+    stet build
+    DATA=$(mktemp -d) MANAGER_NAME=meg MANAGER_PASSWORD='a long password' tmp/main
+
+It listens on `HOST` and `PORT`, which are 127.0.0.1 and 8080 unless you set them. Without `DATA`,
+it keeps its data in data/.
+
+The example below overbooks a slot. Attendance can only be recorded once a tour has begun, so its
+tours start a few seconds ahead, and you should paste each block whole. In another shell, sign in
+and define some helpers:
+
+    field() { sed -E "s/.*\"$1\":\"([^\"]*)\".*/\1/"; }
+    token=$(curl -s 127.0.0.1:8080/login --json '{"name":"meg","password":"a long password"}' | field token)
+    api() { curl -s -w '\n' -H "Authorization: Bearer $token" "127.0.0.1:8080$@"; }
+    soon() { date -u -d '+5 seconds' +%FT%TZ 2>/dev/null || date -u -v+5S +%FT%TZ; }
+    book() { api /slots/$slot/bookings --json "{\"name\":\"$1\"}"; }
+    record() { api /slots/$slot/bookings/$1/attendance -X PUT --json "{\"attended\":$2}"; }
+
+Accept a risk of one in four, and trust the figures after just two appointments. A real gym should
+wait for many more. Then hold a tour with two guides, to which only one of two visitors comes:
+
+    api /policy -X PATCH --json '{"max_risk":0.25,"min_history":2}'
+    slot=$(api /slots --json "{\"starts\":\"$(soon)\",\"guides\":2}" | field id)
+    bo=$(book Bo | field id)
+    cy=$(book Cy | field id)
+    book Di    # too_risky, since with no history everyone is expected to come
+    sleep 5
+    record $bo true
+    record $cy false
+
+The service now expects half of such visitors to come. So a slot with one guide takes two bookings,
+since the chance that both come is one in four. This time, they both do:
+
+    slot=$(api /slots --json "{\"starts\":\"$(soon)\",\"guides\":1}" | field id)
+    di=$(book Di | field id)
+    ed=$(book Ed | field id)
+    api /slots/$slot    # "guides":1,"booked":2,"arrived":0,"risk":0.250000000,"status":"closed"
+    book Flo            # too_risky, since a third would make the risk one in two
+    sleep 5
+    record $di true
+    record $ed true
+    api /report
+
+The report shows the first tour's idle guide, and the second one's unattended visitor:
+
+    {"tours":2,…,"tours_over_limit":0,"predicted_overflows":0.250000000,"actual_overflows":1,
+     "unattended_visitors":1,"idle_guides":1,"categories":[…]}
+
+## How it decides
+
+Each guide looks after one visitor. A slot's *risk* is the chance that more visitors arrive than it
+has guides, if each comes independently. A slot is open while one more booking would keep that at or
+below the manager's limit, `max_risk`. At any limit, it takes no bookings without a guide, and never
+more than 500.
+
+A visitor's chance of coming depends on their booking's *category*. That's made of its *lead*, which
+is how far ahead it was made (under a day, under three days, under a week, or more), and whether it
+was reconfirmed. A category's *turnout* is the share of its completed appointments to which the
+visitor came, or 100% until it has `min_history` of them. If nobody came, it's as if one had, or a
+slot could take any number of them.
+
+Until a tour begins, a visitor who hasn't reconfirmed still may. So they count for their own
+category's turnout or that of everyone who booked as far ahead, whichever is higher. The figures
+show that as `turnout_before_tour`.
+
+Only bookings and moves are refused for their risk. A reconfirmation, fewer guides, newer figures or
+a lower limit is saved even if it takes a slot over the limit. The slot then shows as `over_limit`
+and takes no bookings, and nobody is canceled automatically. NOTES.md has the finer rules.
 
 **A short history can understate the true risk.** A turnout is taken as exact once it has
 `min_history` appointments, and the first 20 may by chance have had fewer visitors than usual. Slots
 are then filled past the risk that the manager meant to accept. The remedy is a higher
 `min_history`, which leaves more guides idle until that much history has built up.
-
-## Running it
-
-    stet build
-    MANAGER_NAME=meg MANAGER_PASSWORD='a long password' tmp/main
-
-It listens on `HOST` and `PORT` (127.0.0.1:8080), and keeps its data in the folder `DATA` (data/).
-The first start creates the manager's account. In another shell:
-
-    field() { sed -E "s/.*\"$1\":\"([^\"]*)\".*/\1/"; }
-    token=$(curl -s 127.0.0.1:8080/login --json '{"name":"meg","password":"a long password"}' | field token)
-    api() { curl -s -w '\n' -H "Authorization: Bearer $token" "127.0.0.1:8080$@"; }
-
-    api /policy -X PATCH --json '{"max_risk":0.05}'
-    slot=$(api /slots --json '{"starts":"2040-05-01T18:00:00Z","guides":1}' | field id)
-    api /slots/$slot/bookings --json '{"name":"Ann","contact":"555 0100"}'
-    api /slots/$slot/bookings --json '{"name":"Bo"}'    # too_risky, since there's no history yet
-    api /slots
-
-To replace a manager who has left or lost their password, start it with a new `MANAGER_NAME` and
-`MANAGER_PASSWORD`. A manager can remove those who came before them, by `DELETE /staff/:id`, and
-until then both are managers.
 
 ## Routes
 
@@ -69,6 +120,10 @@ The manager can use the staff's routes too. Times are RFC 3339. A refusal has a 
 as in `{"error":"too_risky","message":"…"}`. To retry a booking, a move or a removal safely, send it
 with an `Idempotency-Key` header, which is remembered for a day, for the account that sent it.
 
+To replace a manager who has left or lost their password, start it with a new `MANAGER_NAME` and
+`MANAGER_PASSWORD`. A manager can remove those who came before them, by `DELETE /staff/:id`, and
+until then both are managers.
+
 A slot's `status` is `open`, `closed` (the next booking would be refused), `over_limit`,
 `awaiting_attendance` or `completed`.
 
@@ -85,8 +140,10 @@ guides, and `unattended_awaiting_attendance` adds up their arrivals beyond their
 ## Relieving a slot
 
 When a slot is `over_limit`, ask for its plan, which changes nothing. To go on from the example
-above, say that Ann's guide is ill, and there's a tour the next day:
+above, say that Ann has booked a tour whose guide falls ill, and there's another the next day:
 
+    slot=$(api /slots --json '{"starts":"2040-05-01T18:00:00Z","guides":1}' | field id)
+    api /slots/$slot/bookings --json '{"name":"Ann","contact":"555 0100"}'
     later=$(api /slots --json '{"starts":"2040-05-02T18:00:00Z","guides":1}' | field id)
     api /slots/$slot -X PATCH --json '{"guides":0}'    # over_limit
     api /slots/$slot/relief
@@ -185,7 +242,22 @@ tours will also take whatever was changed while it was fast.
 - **The health check doesn't show whether changes can be saved.**
 - **Stop the server before restoring its data.** Otherwise a booking that it accepts may be lost.
 
-## What's proved, and what isn't
+## What's proved, and what's only tested
+
+SPEC.md makes three promises.
+
+1. **No booking is accepted if it takes a slot's calculated risk above the limit.** This is proved.
+   Each booking is checked as it's made, and no route can get round that check. A later change, such
+   as a reconfirmation, can still take the slot over.
+2. **A category with too little history is assumed always to show up.** This is proved of the
+   turnout, and of the risk that bookings are checked against. That the replies show those numbers
+   is only tested.
+3. **Each completed appointment counts exactly once in the attendance figures.** This is proved for
+   every change that any route can make. That the figures survive a crash, and that `GET /figures`
+   shows them, is only tested.
+
+`stet prove` checks the proofs, and `stet test --scripts` runs the tests. The rest of this section
+has the finer points.
 
 The proofs take the server library's word for what it saves, for who is calling, and that a new id
 sorts after the earlier ones. They don't rule out a panic, which fails its request and saves
@@ -193,8 +265,9 @@ nothing.
 
 ### Proved for every route
 
-These are the rules in src/state.stet, and each is also checked before a change is saved. They're
-about changes, so they say nothing of data that was saved some other way.
+These are the rules that src/state.stet lists and src/rules.stet spells out, and each is also
+checked before a change is saved. They're about changes, so they say nothing of data that was saved
+some other way.
 
 - No new booking is saved that leaves its slot's calculated risk above the limit. Each is checked
   against the limit as it's made, and the proof is that nothing gets round that check. A later
