@@ -190,9 +190,7 @@ spec fn CategoryReport.adds(
 fn Report.fill_categories(edit self, bookings: [Booking], prediction: Prediction) {
   claim @has_filled_categories(old self, bookings, prediction)
 
-  for done, booking in bookings {
-    invariant @has_filled_categories(old self, bookings[..done], prediction)
-
+  for booking in bookings {
     chance =
       prediction.turnout.get(booking.category) else panic("a prediction covers every booking")
     edit row = @categories.first_where(it => it.category() == booking.category)
